@@ -1,0 +1,18 @@
+import keys { KeyChecks }
+import server/scenarios { anonymous }
+import ./scene { admin, hire, with_server }
+
+with scenarios
+with Keys, KeyChecks = scene.fake_keys()
+
+test "only managers list accounts and hand out tokens, and a new token ends the last one" {
+  with_server(() => {
+    (id, dee) = hire("dee", :front_desk)
+    expect admin().get("/accounts").text_at("items.1.role") == "front_desk"
+    expect anonymous().get("/accounts").status() == 401
+    expect dee.get("/accounts").status() == 403
+    expect dee.post("/accounts/{id}/token", "").status() == 403
+    expect admin().post("/accounts/{id}/token", "").status() == 201
+    expect dee.get("/accounts").status() == 401
+  })
+}

@@ -1,0 +1,24 @@
+// The tables.
+import server/db
+import server/idempotency_sql
+
+pub type Migrations {}
+
+// To change a table, add a step at the end. Never edit one that has run.
+pub Migrations is db.Schema {
+  steps = [
+    db.app_id("b59edb7d66842077"),
+    idempotency_sql.create_table,
+    db.step(
+      "create_account",
+      """
+        create table account (
+          id bigserial primary key,
+          name text not null,
+          role text not null check (role in ('housekeeper', 'front_desk', 'manager')),
+          token_hash bytea unique);
+        insert into account (name, role) values ('admin', 'manager')
+        """,
+    ),
+  ]
+}
