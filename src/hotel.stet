@@ -1,0 +1,39 @@
+// The hotel at one moment, as a plain value that the rules are worked out from.
+import json { Json }
+import sql { Row }
+
+// A side that's shut but unlocked counts as open.
+pub type Position = open | locked
+pub Position is Json
+pub Position is Row
+
+// The party that's in a room, or else the next that's due in it.
+pub data Holder { party: Int, arrives_at: Moment, is_checked_in: Bool }
+
+pub data Room {
+  is_clean: Bool = false,
+  housekeeper: Int? = none,
+  holder: Holder? = none,
+  doors: Map<Text, Position> = Map(),  // This room's side of each door, by the room behind it.
+}
+
+pub data Hotel { rooms: Map<Text, Room> = Map() }
+
+// Returns the position of `room`'s side of its door to `neighbor`, if there is such a door.
+pub fn Hotel.side(self, room: Str, neighbor: Str) -> Position? {
+  (try @rooms.get(room)).doors.get(neighbor)
+}
+
+pub fn Hotel.has_door(self, room: Str, neighbor: Str) -> Bool { @side(room, neighbor) is not none }
+
+pub fn Hotel.is_passable(self, room: Str, neighbor: Str) -> Bool {
+  // Either room can shut the other out by itself.
+  claim if @side(room, neighbor) == :locked or @side(neighbor, room) == :locked { not result }
+
+  @side(room, neighbor) == :open and @side(neighbor, room) == :open
+}
+
+pub fn Hotel.holder(self, room: Str) -> Holder? { (try @rooms.get(room)).holder }
+
+// Returns the id of the party that holds the room.
+pub fn Hotel.party(self, room: Str) -> Int? { @holder(room)?.party }
