@@ -33,6 +33,14 @@ pub fn Hotel.is_passable(self, room: Str, neighbor: Str) -> Bool {
   @side(room, neighbor) == :open and @side(neighbor, room) == :open
 }
 
+// Returns the rooms that are one open door away.
+pub fn Hotel.open_neighbors(self, room: Str) -> List<Text> {
+  claim every neighbor: Text { result.has(neighbor) == @is_passable(room, neighbor) }
+
+  found = @rooms.get(room) else return []
+  found.doors.keys().filter(neighbor => @is_passable(room, neighbor))
+}
+
 pub fn Hotel.holder(self, room: Str) -> Holder? { (try @rooms.get(room)).holder }
 
 // Returns the id of the party that holds the room.

@@ -1,5 +1,5 @@
 // Small hotels for tests, and a slow model of which rooms are joined.
-import ./hotel { Hotel, Position, Room }
+import ./hotel { Holder, Hotel, Position, Room }
 
 pub fn connect(edit hotel: Hotel, room: Str, neighbor: Str, near: Position, far: Position) {
   hotel.rooms.get_or_insert(room, Room {}).doors[neighbor] = near
@@ -17,6 +17,22 @@ pub fn corridor(doors: Str) -> Hotel {
   }
 
   hotel
+}
+
+// Gives the rooms to a party that's due at `hour`.
+pub fn hold(
+  edit hotel: Hotel,
+  party: Int,
+  rooms: [Str],
+  hour: Int = 15,
+  is_checked_in: Bool = false,
+) {
+  holder = Holder { party, arrives_at: Moment.epoch() + 1h * hour, is_checked_in }
+  for room in rooms { hotel.rooms.get_or_insert(room, Room {}).holder = holder }
+}
+
+pub fn clean_all(edit hotel: Hotel) {
+  for _, edit room in hotel.rooms { room.is_clean = true }
 }
 
 pub type Door = wall | open | sides(Position, Position)

@@ -51,6 +51,11 @@ pub fn reachable(hotel: Hotel, start: Str, may_pass: pure fn(Str, Str) -> Bool) 
   found
 }
 
+// Returns true if all of `rooms` can be reached from the first.
+pub fn are_connected(hotel: Hotel, rooms: Set<Text>, may_pass: pure fn(Str, Str) -> Bool) -> Bool {
+  rooms.is_empty() or Set.of(reachable(hotel, rooms.key_at(0), may_pass)).has_all(rooms)
+}
+
 // Splits `rooms` into the groups that can reach each other. `may_pass` has to give the same answer
 // from both sides of a door.
 pub fn groups(

@@ -1,0 +1,100 @@
+// When a party's suite is released, and what holds it up until then.
+import json { Json }
+import ./hotel { Hotel }
+import ./spaces
+
+pub data Suite { party: Int, rooms: Set<Text> }
+
+pub type Holdup =
+  | occupied(TakenRoom)
+  | reserved(TakenRoom)
+  | dirty(DirtyRoom)
+  | open_door(WayOut)
+  | not_joined(Parts)
+
+pub Holdup is Json { tag = :member("reason") }
+
+pub data TakenRoom { room: Text, party: Int }
+pub data DirtyRoom { room: Text }
+pub data WayOut { room: Text, leads_to: Text }
+pub data Parts { parts: List<List<Text>> }
+
+// Returns everything that holds up the suite. It's released when there's nothing.
+pub fn Suite.holdups(self, hotel: Hotel) -> List<Holdup> {
+  claim result.is_empty()
+    == (@is_own_and_clean(hotel) and @is_shut_off(hotel) and @is_joined(hotel))
+
+  var holdups = @room_holdups(hotel) + @door_holdups(hotel)
+  if not @is_joined(hotel) {
+    parts = spaces.groups(hotel, @rooms.keys(), (from, to) => @is_way_within(hotel, from, to))
+    holdups.push(:not_joined(Parts { parts }))
+  }
+
+  holdups
+}
+
+spec fn Suite.is_own_and_clean(self, hotel: Hotel) -> Bool {
+  every number in @rooms {
+    hotel.rooms.get(number) is some(room) and room.is_clean and room.holder?.party == @party
+  }
+}
+
+fn Suite.room_holdups(self, hotel: Hotel) -> List<Holdup> {
+  claim result.is_empty() == @is_own_and_clean(hotel)
+
+  var holdups = List<Holdup>()
+  for number in @rooms {
+    room = hotel.rooms.get(number) else panic("a booked room exists")
+    holder = room.holder else panic("a booked room has a holder")
+    if holder.party != @party {
+      taken = TakenRoom { room: number, party: holder.party }
+      holdups.push(if holder.is_checked_in { :occupied(taken) } else { :reserved(taken) })
+    }
+
+    if not room.is_clean { holdups.push(:dirty(DirtyRoom { room: number })) }
+  }
+
+  holdups
+}
+
+spec fn Suite.is_shut_off(self, hotel: Hotel) -> Bool {
+  every room in @rooms {
+    every neighbor: Text {
+      if hotel.is_passable(room, neighbor) { @rooms.has(neighbor) }
+    }
+  }
+}
+
+fn Suite.door_holdups(self, hotel: Hotel) -> List<Holdup> {
+  claim result.is_empty() == @is_shut_off(hotel)
+
+  var holdups = List<Holdup>()
+  for room in @rooms {
+    outside = hotel.open_neighbors(room).filter(neighbor => not @rooms.has(neighbor))
+    for leads_to in outside { holdups.push(:open_door(WayOut { room, leads_to })) }
+  }
+
+  holdups
+}
+
+fn Suite.is_way_within(self, hotel: Hotel, from: Str, to: Str) -> Bool {
+  @rooms.has(to) and hotel.is_passable(from, to)
+}
+
+fn Suite.is_joined(self, hotel: Hotel) -> Bool {
+  // A guest can tour the whole suite, entering each room by an open door from one already seen.
+  claim if result {
+    any tour: List<Text> {
+      (every room in @rooms { tour.has(room) }) and every i in 1..tour.size {
+        any j in 0..i { hotel.is_passable(tour[j], tour[i]) }
+      }
+    }
+  }
+
+  spaces.are_connected(hotel, @rooms, (from, to) => @is_way_within(hotel, from, to))
+}
+
+// Returns true if opening the doors among `rooms` would join them all.
+pub fn can_be_joined(hotel: Hotel, rooms: Set<Text>) -> Bool {
+  spaces.are_connected(hotel, rooms, (_, to) => rooms.has(to))
+}

@@ -1,0 +1,64 @@
+import ./sample { Door, clean_all, corridor, hold }
+
+// Returns what holds up a suite of clean rooms in a corridor with these doors.
+fn holdups_in(doors: Str, rooms: [Str]) -> List<Holdup> {
+  var hotel = corridor(doors)
+  clean_all(edit hotel)
+  hold(edit hotel, 1, rooms)
+  suite_of(rooms).holdups(hotel)
+}
+
+fn suite_of(rooms: [Str]) -> Suite {
+  Suite { party: 1, rooms: Set.of(rooms.map(room => "{room}")) }
+}
+
+expect holdups_in("|==|", ["2", "3", "4"]) == []
+expect holdups_in("||", ["2"]) == []
+expect holdups_in("==", ["1", "2"]) == [:open_door(WayOut { room: "2", leads_to: "3" })]
+
+test "a door with one side open neither joins a suite nor leads out of it" {
+  door = each("<", ">")
+  expect holdups_in("={door}", ["1", "2", "3"])
+    == [:not_joined(Parts { parts: [["1", "2"], ["3"]] })]
+  expect holdups_in("={door}", ["1", "2"]) == []
+}
+
+test "a ring of rooms is joined with one of its doors locked" {
+  var hotel = corridor("==")
+  sample.connect(edit hotel, "1", "3", :locked, :locked)
+  clean_all(edit hotel)
+  hold(edit hotel, 1, ["1", "2", "3"])
+  expect suite_of(["1", "2", "3"]).holdups(hotel) == []
+}
+
+test "each room that's dirty, or is another party's, is named" {
+  var hotel = corridor("=")
+  hold(edit hotel, 7, ["1"], is_checked_in: true)
+  hold(edit hotel, 8, ["2"])
+  expect suite_of(["1", "2"]).holdups(hotel) == [
+    :occupied(TakenRoom { room: "1", party: 7 }),
+    :dirty(DirtyRoom { room: "1" }),
+    :reserved(TakenRoom { room: "2", party: 8 }),
+    :dirty(DirtyRoom { room: "2" }),
+  ]
+}
+
+test "rooms can't be joined through a room that isn't one of them" {
+  expect can_be_joined(corridor("||"), suite_of(["3", "1", "2"]).rooms)
+  expect not can_be_joined(corridor("=="), suite_of(["1", "3"]).rooms)
+}
+
+test "a clean suite is released just when a guest could walk to its rooms and no others" (
+  doors: [Door; 10],
+) {
+  var hotel = sample.five_rooms(doors)
+  clean_all(edit hotel)
+  joined = sample.joined_pairs(hotel)
+  numbers = ["1", "2", "3", "4", "5"]
+  for size in 1..=5 {
+    rooms = numbers[..size]
+    hold(edit hotel, 1, rooms)
+    is_one_space = numbers.all(room => joined.has(("1", room)) == rooms.has(room))
+    expect suite_of(rooms).holdups(hotel).is_empty() == is_one_space
+  }
+}
