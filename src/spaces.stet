@@ -78,3 +78,13 @@ pub fn groups(
 pub fn spaces_of(hotel: Hotel) -> List<List<Text>> {
   groups(hotel, hotel.rooms.keys(), (room, neighbor) => hotel.is_passable(room, neighbor))
 }
+
+// Returns the position of each room's space in `spaces_of`.
+pub fn index_by_room(hotel: Hotel) -> Map<Text, Int> {
+  var indexes = Map<Text, Int>()
+  for index, space in spaces_of(hotel) {
+    for room in space { indexes[room] = index }
+  }
+
+  indexes
+}

@@ -1,0 +1,164 @@
+// Which rooms to clean and which doors to lock or open, and in what order. Jobs aren't stored.
+// They're worked out from the hotel as it is, so a report or a rebooking can't leave one behind.
+import json { Json }
+import ./hotel { Holder, Hotel, Room }
+import ./spaces
+
+// One arrival's jobs are listed in this order.
+pub type Action = lock | clean | open
+
+pub type Purpose =
+  | urgent            // An open door leads out of a suite that has guests in it.
+  | arrival(Arrival)  // This party's suite is waiting for the job.
+  | routine           // No suite is waiting for it.
+
+pub Purpose is Json { tag = :member("kind") }
+
+pub data Arrival { party: Int, arrives_at: Moment }
+
+// A job is done inside one room, so each side of a door has a job of its own.
+pub data Job { action: Action, room: Text, door_to: Text?, housekeeper: Int?, purpose: Purpose }
+pub Job is Json
+
+// Returns every job that can be done now, in the order to do them.
+pub fn plan(hotel: Hotel) -> List<Job> {
+  claim every job in result { job.is_safe(hotel) }
+  claim every later in 0..result.size {
+    every earlier in 0..later { may_precede(result[earlier].purpose, result[later].purpose) }
+  }
+
+  var jobs = locking_jobs(hotel) + cleaning_jobs(hotel) + opening_jobs(hotel)
+  jobs.sort_by(job => job.rank())
+  jobs
+}
+
+spec fn may_precede(earlier: Purpose, later: Purpose) -> Bool {
+  match (earlier, later) {
+    (:urgent, _) | (_, :routine) => true
+    (:arrival(first), :arrival(second)) => first.arrives_at <= second.arrives_at
+    else => false
+  }
+}
+
+fn Job.rank(self) -> (Int, Moment, Int, Int) {
+  match @purpose {
+    :urgent => (0, Moment.epoch(), 0, Int(@action))
+    :arrival(arrival) => (1, arrival.arrives_at, arrival.party, Int(@action))
+    :routine => (2, Moment.epoch(), 0, Int(@action))
+  }
+}
+
+fn arrival_of(holder: Holder) -> Purpose {
+  :arrival(Arrival { party: holder.party, arrives_at: holder.arrives_at })
+}
+
+// ## Cleaning
+
+// A room is turned over once its guests have left.
+fn cleaning_jobs(hotel: Hotel) -> List<Job> {
+  var jobs = List<Job>()
+  for number, room in hotel.rooms {
+    if room.is_clean or room.holder?.is_checked_in == true { continue }
+    purpose = room.holder.map(holder => arrival_of(holder)) else :routine
+    jobs.push(Job {
+      action: :clean,
+      room: number,
+      door_to: none,
+      housekeeper: room.housekeeper,
+      purpose,
+    })
+  }
+
+  jobs
+}
+
+// ## Locking
+
+// A door that leads out of a party's rooms is locked on both sides.
+fn locking_jobs(hotel: Hotel) -> List<Job> {
+  var jobs = List<Job>()
+  for number, room in hotel.rooms {
+    for door_to, position in room.doors {
+      if position == :locked or hotel.party(number) == hotel.party(door_to) { continue }
+      purpose = purpose_of_locking(hotel, number, door_to)
+      jobs.push(Job {
+        action: :lock,
+        room: number,
+        door_to,
+        housekeeper: room.housekeeper,
+        purpose,
+      })
+    }
+  }
+
+  jobs
+}
+
+fn purpose_of_locking(hotel: Hotel, room: Str, neighbor: Str) -> Purpose {
+  if not hotel.is_passable(room, neighbor) { return :routine }
+  holders = [room, neighbor].filter_map(number => hotel.holder(number))
+  if holders.any(holder => holder.is_checked_in) { return :urgent }
+  arrival_of(holders.min_by(holder => (holder.arrives_at, holder.party)) else return :routine)
+}
+
+// ## Opening
+
+// A party's doors aren't opened while any open door leads out of its rooms, since there may be a
+// stranger's room at the end of that. Listing the lock first wouldn't be enough, as it may be
+// another housekeeper's job.
+fn opening_jobs(hotel: Hotel) -> List<Job> {
+  claim every job in result { job.is_safe(hotel) }
+
+  exposed = exposed_parties(hotel)
+  space_of = spaces.index_by_room(hotel)
+  var jobs = List<Job>()
+  for number, room in hotel.rooms {
+    holder = room.holder else continue
+    if holder.is_checked_in or exposed.has(holder.party) { continue }
+    for door_to, position in room.doors {
+      if position == :open or hotel.party(door_to) != holder.party { continue }
+      if space_of.get(number) == space_of.get(door_to) { continue }
+      purpose = arrival_of(holder)
+      jobs.push(Job {
+        action: :open,
+        room: number,
+        door_to,
+        housekeeper: room.housekeeper,
+        purpose,
+      })
+    }
+  }
+
+  jobs
+}
+
+// Returns the parties that have an open door to a room that isn't theirs.
+fn exposed_parties(hotel: Hotel) -> Set<Int> {
+  claim every party: Int { result.has(party) or is_shut_off(hotel, party) }
+
+  Set.of(hotel.rooms.keys().filter_map(room => {
+    party = try hotel.party(room)
+    if hotel.open_neighbors(room).all(neighbor => hotel.party(neighbor) == party) { return none }
+    party
+  }))
+}
+
+spec fn is_shut_off(hotel: Hotel, party: Int) -> Bool {
+  every room: Text {
+    every neighbor: Text {
+      if hotel.party(room) == party and hotel.is_passable(room, neighbor) {
+        hotel.party(neighbor) == party
+      }
+    }
+  }
+}
+
+spec fn Job.is_safe(self, hotel: Hotel) -> Bool {
+  if @action == :open and @door_to is some(neighbor) {
+    hotel.party(@room) is some(party)
+      and hotel.party(neighbor) == party
+      and is_shut_off(hotel, party)
+  } else {
+    true
+  }
+}
