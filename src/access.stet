@@ -1,12 +1,14 @@
 // Who is calling, and which tables they may read or write. A statement can only take a table from
 // one of these functions, so a handler can't write to one without the right caller in hand.
 
+import error
 import json { Json }
 import keys
 import sql { Row }
 import server/auth
-import server/http { Staff }
+import server/http { SignedIn, Staff }
 import server/tables
+import server/verbs
 
 // ## Callers
 
@@ -16,6 +18,18 @@ pub Role is Json
 pub Role is Row
 
 pub type Manager = Staff<Text>
+
+// A housekeeper or a manager. The front desk is left out, so that it can't release a suite by
+// reporting work that nobody has done.
+pub check Housekeeping {}
+
+pub Housekeeping is verbs.Caller<Text> {
+  checks = ["not front_desk"]
+  fn admit(take by: SignedIn<Text>, _given: (), edit _tx: verbs.NoDatabase) -> Housekeeping {
+    if by.role == Int(Role.front_desk) { fail error.forbidden() }
+    Housekeeping {}
+  }
+}
 
 // The first migration adds this account, which is a manager.
 const admin_id: Str = "1"
@@ -50,3 +64,10 @@ Accounts is tables.OfMember {
 pub fn accounts(manager: Manager) -> sql.Writable<Accounts, sql.Everyone> {
   Accounts.whole().for_staff(manager)
 }
+
+pub type Rooms {}
+Rooms is tables.Shared { name = "room" }
+
+pub fn rooms() -> sql.Rows<Rooms> { Rooms.rows().read_only() }
+pub fn rooms_to_set_up(_: Manager) -> sql.Writable<Rooms, sql.Everyone> { Rooms.rows() }
+pub fn rooms_to_report(_: Housekeeping) -> sql.Writable<Rooms, sql.Everyone> { Rooms.rows() }

@@ -20,5 +20,14 @@ pub Migrations is db.Schema {
         insert into account (name, role) values ('admin', 'manager')
         """,
     ),
+    db.step(
+      "create_room",
+      """
+        create table room (
+          number text collate "C" primary key,
+          is_clean boolean not null default false,
+          housekeeper bigint references account)
+        """,
+    ),
   ]
 }

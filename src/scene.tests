@@ -2,7 +2,7 @@
 import json
 import keys { FakeKeys }
 import server/db { Schema }
-import server/scenarios { TestClient, as_user }
+import server/scenarios { Reply, TestClient, as_user }
 import server/test_db
 import ./access { Role }
 import ./database
@@ -28,4 +28,12 @@ pub fn hire(name: Str, role: Role) -> (Int, TestClient) {
   body = json.object().put("name", name).put("role", role).finish()
   id = admin().post("/accounts", body).int_at("id")
   (id, with_token(name, admin().post("/accounts/{id}/token", "").text_at("token")))
+}
+
+pub fn add_room(room: Str, housekeeper: Int? = none) -> Reply {
+  admin().put("/rooms/{room}", json.object().put("housekeeper", housekeeper).finish())
+}
+
+pub fn clean(client: TestClient, room: Str) -> Reply {
+  client.put("/rooms/{room}/cleaning", `{"is_clean":true}`)
 }
