@@ -71,3 +71,10 @@ Rooms is tables.Shared { name = "room" }
 pub fn rooms() -> sql.Rows<Rooms> { Rooms.rows().read_only() }
 pub fn rooms_to_set_up(_: Manager) -> sql.Writable<Rooms, sql.Everyone> { Rooms.rows() }
 pub fn rooms_to_report(_: Housekeeping) -> sql.Writable<Rooms, sql.Everyone> { Rooms.rows() }
+
+pub type Sides {}
+Sides is tables.Shared { name = "door_side" }
+
+pub fn sides() -> sql.Rows<Sides> { Sides.rows().read_only() }
+pub fn sides_to_set_up(_: Manager) -> sql.Writable<Sides, sql.Everyone> { Sides.rows() }
+pub fn sides_to_report(_: Housekeeping) -> sql.Writable<Sides, sql.Everyone> { Sides.rows() }

@@ -29,5 +29,17 @@ pub Migrations is db.Schema {
           housekeeper bigint references account)
         """,
     ),
+    // A door is two rows, one for each side. Each refers to the other, so neither can exist alone.
+    db.step(
+      "create_door_side",
+      """
+        create table door_side (
+          room text collate "C" not null references room,
+          neighbor text collate "C" not null check (neighbor <> room),
+          position text not null check (position in ('open', 'locked')),
+          primary key (room, neighbor),
+          foreign key (neighbor, room) references door_side (room, neighbor))
+        """,
+    ),
   ]
 }

@@ -12,10 +12,12 @@ import ./access { Role }
 import ./accounts
 import ./database
 import ./rooms
+import ./doors
 
 fn add_routes(edit router: http.Router<Text>) {
   accounts.add_routes(edit router)
   rooms.add_routes(edit router)
+  doors.add_routes(edit router)
   router.health("/healthz", () => true)
 }
 

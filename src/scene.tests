@@ -6,6 +6,7 @@ import server/scenarios { Reply, TestClient, as_user }
 import server/test_db
 import ./access { Role }
 import ./database
+import ./hotel { Position }
 import ./main
 
 const admin_token: Str = "the admin's token for tests"
@@ -36,4 +37,23 @@ pub fn add_room(room: Str, housekeeper: Int? = none) -> Reply {
 
 pub fn clean(client: TestClient, room: Str) -> Reply {
   client.put("/rooms/{room}/cleaning", `{"is_clean":true}`)
+}
+
+pub fn connect(room: Str, neighbor: Str, position: Position) -> Reply {
+  door = json.object().put("to", neighbor).put("this_side", position).put("other_side", position)
+  admin().post("/rooms/{room}/doors", door.finish())
+}
+
+// Adds a row of rooms, numbered from 1, with a door from each to the next.
+pub fn add_corridor(length: Int, position: Position) {
+  for room in 1..=length {
+    expect add_room("{room}").status() == 204
+    if room > 1 {
+      expect connect("{room - 1}", "{room}", position).status() == 204
+    }
+  }
+}
+
+pub fn set_side(client: TestClient, room: Str, neighbor: Str, position: Position) -> Reply {
+  client.put("/rooms/{room}/doors/{neighbor}", json.object().put("position", position).finish())
 }

@@ -1,0 +1,71 @@
+// Managers set up the connecting doors, and housekeepers report the position of each side.
+import error
+import json { Json }
+import server/db { Tx }
+import server/http { SignedIn }
+import server/verbs { Verbs }
+import ./access { Housekeeping, Manager }
+import ./hotel { Position }
+import ./rooms { RoomNumber }
+import ./snapshot { SideRow }
+import ./spaces
+
+pub fn add_routes(edit router: http.Router<Text>) {
+  router.query("GET /rooms/:room/doors", list_doors)
+  router.change("POST /rooms/:room/doors", add_door)
+  router.change("PUT /rooms/:room/doors/:neighbor", report_side)
+  router.query("GET /spaces", list_spaces)
+}
+
+// A door as it's seen from one of its rooms.
+data Door is Json { to: RoomNumber, this_side: Position, other_side: Position }
+data DoorList is Json { doors: List<Door> }
+
+fn list_doors(_: SignedIn<Text>, edit tx: Tx, room: RoomNumber) -> DoorList {
+  hotel = snapshot.around(edit tx, Set<Text>.of([room]))
+  found = hotel.rooms.get(room) else fail error.not_found()
+  doors = found.doors.map((to, this_side) => {
+    Door { to, this_side, other_side: hotel.side(to, room) else panic("a door has two sides") }
+  })
+
+  DoorList { doors }
+}
+
+// Neither position is a safe guess for a new door, so both have to be given.
+fn add_door(manager: Manager, edit tx: Tx, room: RoomNumber, door: Door) {
+  hotel = snapshot.around(edit tx, Set<Text>.of([room, door.to]))
+  if not hotel.rooms.has(room) { fail error.not_found() }
+  error.check(hotel.rooms.has(door.to), "there's no such room", code: "unknown_room")
+  error.check(door.to != room, "a door leads to another room", code: "same_room")
+  if hotel.has_door(room, door.to) {
+    fail error.conflict("those rooms have a door", code: "door_exists")
+  }
+
+  _ = tx.insert_all(access.sides_to_set_up(manager), [
+    SideRow { room, neighbor: door.to, position: door.this_side },
+    SideRow { room: door.to, neighbor: room, position: door.other_side },
+  ])
+}
+
+data Report is Json { position: Position }
+
+// This says what has already happened, so it's saved even if it joins two parties. The jobs to lock
+// the door again depend on that.
+fn report_side(
+  reporter: Housekeeping,
+  edit tx: Tx,
+  room: RoomNumber,
+  neighbor: RoomNumber,
+  report: Report,
+) {
+  tx.must_change("""
+    update {access.sides_to_report(reporter)} set position = {report.position}
+    where room = {room} and neighbor = {neighbor}
+    """)
+}
+
+data SpaceList is Json { spaces: List<List<Text>> }
+
+fn list_spaces(_: SignedIn<Text>, edit tx: Tx) -> SpaceList {
+  SpaceList { spaces: spaces.spaces_of(snapshot.whole(edit tx)) }
+}

@@ -1,0 +1,32 @@
+import keys { KeyChecks }
+import server/scenarios
+import ./scene { add_corridor, connect, admin, hire, set_side, with_server }
+
+with scenarios
+with Keys, KeyChecks = scene.fake_keys()
+
+test "the spaces follow the reports of each side" {
+  with_server(() => {
+    (_, ana) = hire("ana", :housekeeper)
+    add_corridor(3, :open)
+    expect ana.get("/spaces").json_at("spaces") == `[["1","2","3"]]`
+
+    expect set_side(ana, "3", "2", :locked).status() == 204
+    expect ana.get("/spaces").json_at("spaces") == `[["1","2"],["3"]]`
+    expect ana.get("/rooms/2/doors").json_at("doors.1")
+      == `{"to":"3","this_side":"open","other_side":"locked"}`
+    expect set_side(ana, "3", "1", :open).status() == 404
+  })
+}
+
+test "a door is between two rooms that exist, and is only added once" {
+  with_server(() => {
+    add_corridor(2, :locked)
+    expect connect("2", "1", :open).text_at("code") == "door_exists"
+    expect connect("1", "1", :open).text_at("code") == "same_room"
+    expect connect("1", "9", :open).text_at("code") == "unknown_room"
+    expect connect("9", "1", :open).status() == 404
+    expect admin().delete("/rooms/1").status() == 409
+    expect admin().get("/spaces").json_at("spaces") == `[["1"],["2"]]`
+  })
+}
