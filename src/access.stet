@@ -19,6 +19,11 @@ pub Role is Row
 
 pub type Manager = Staff<Text>
 
+// The front desk or a manager.
+pub type Desk = verbs.HasRole<Text, desk_rank>
+const desk_rank = 1
+expect desk_rank == Int(Role.front_desk)
+
 // A housekeeper or a manager. The front desk is left out, so that it can't release a suite by
 // reporting work that nobody has done.
 pub check Housekeeping {}
@@ -78,3 +83,23 @@ Sides is tables.Shared { name = "door_side" }
 pub fn sides() -> sql.Rows<Sides> { Sides.rows().read_only() }
 pub fn sides_to_set_up(_: Manager) -> sql.Writable<Sides, sql.Everyone> { Sides.rows() }
 pub fn sides_to_report(_: Housekeeping) -> sql.Writable<Sides, sql.Everyone> { Sides.rows() }
+
+pub type Parties {}
+Parties is tables.Shared { name = "party" }
+
+pub type Bookings {}
+Bookings is tables.Shared { name = "booking" }
+
+pub fn parties(_: Desk) -> sql.Writable<Parties, sql.Everyone> { Parties.rows() }
+pub fn bookings(_: Desk) -> sql.Writable<Bookings, sql.Everyone> { Bookings.rows() }
+
+// What all staff may know of a party, which leaves out its name.
+pub data Stay is Row { id: Int, arrives_at: Moment, is_checked_in: Bool, rooms: Set<Text> }
+
+pub fn stays() -> sql.Rows<Stay> {
+  """
+    select id, arrives_at, is_checked_in,
+      array(select room from {Bookings.rows()} where booking.party = party.id order by room) as rooms
+    from {Parties.rows()}
+    """
+}

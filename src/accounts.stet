@@ -26,7 +26,7 @@ fn list_accounts(manager: Manager, paging: owned.Wanted<100>) -> Page<Account> {
 }
 
 data NewAccount is Json { name: Name, role: Role }
-data Added is Json, Row { id: Int }
+pub data Added is Json, Row { id: Int }
 
 fn add_account(manager: Manager, edit tx: Tx, new: NewAccount) -> Created<Added> {
   Created(row.required(tx.execute_one<Added>("""

@@ -41,5 +41,21 @@ pub Migrations is db.Schema {
           foreign key (neighbor, room) references door_side (room, neighbor))
         """,
     ),
+    db.step(
+      "create_party",
+      """
+        create table party (
+          id bigserial primary key,
+          name text not null,
+          arrives_at timestamptz not null,
+          is_checked_in boolean not null default false);
+        create index party_by_arrival on party (arrives_at, id);
+        create table booking (
+          party bigint not null references party on delete cascade,
+          room text collate "C" not null references room,
+          primary key (party, room));
+        create index booking_by_room on booking (room)
+        """,
+    ),
   ]
 }

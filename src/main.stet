@@ -13,11 +13,13 @@ import ./accounts
 import ./database
 import ./rooms
 import ./doors
+import ./parties
 
 fn add_routes(edit router: http.Router<Text>) {
   accounts.add_routes(edit router)
   rooms.add_routes(edit router)
   doors.add_routes(edit router)
+  parties.add_routes(edit router)
   router.health("/healthz", () => true)
 }
 

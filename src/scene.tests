@@ -57,3 +57,12 @@ pub fn add_corridor(length: Int, position: Position) {
 pub fn set_side(client: TestClient, room: Str, neighbor: Str, position: Position) -> Reply {
   client.put("/rooms/{room}/doors/{neighbor}", json.object().put("position", position).finish())
 }
+
+pub fn entry(name: Str, rooms: [Str], hour: Int = 15) -> Text {
+  arrives_at = "2027-03-01T{hour.zero_pad(2)}:00:00Z"
+  json.object().put("name", name).put("arrives_at", arrives_at).put("rooms", rooms).finish()
+}
+
+pub fn enter(client: TestClient, name: Str, rooms: [Str], hour: Int = 15) -> Reply {
+  client.post("/parties", entry(name, rooms, hour))
+}
