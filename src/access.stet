@@ -9,6 +9,7 @@ import server/auth
 import server/http { SignedIn, Staff }
 import server/tables
 import server/verbs
+import ./hotel { Holder }
 
 // ## Callers
 
@@ -101,5 +102,15 @@ pub fn stays() -> sql.Rows<Stay> {
     select id, arrives_at, is_checked_in,
       array(select room from {Bookings.rows()} where booking.party = party.id order by room) as rooms
     from {Parties.rows()}
+    """
+}
+
+// A party's place in the line for one of its rooms.
+pub data Turn is Row { room: Text, holder: Holder }
+
+pub fn turns() -> sql.Rows<Turn> {
+  """
+    select booking.room, booking.party, party.arrives_at, party.is_checked_in
+    from {Bookings.rows()} join {Parties.rows()} on party.id = booking.party
     """
 }

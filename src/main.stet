@@ -14,12 +14,14 @@ import ./database
 import ./rooms
 import ./doors
 import ./parties
+import ./turnover
 
 fn add_routes(edit router: http.Router<Text>) {
   accounts.add_routes(edit router)
   rooms.add_routes(edit router)
   doors.add_routes(edit router)
   parties.add_routes(edit router)
+  turnover.add_routes(edit router)
   router.health("/healthz", () => true)
 }
 

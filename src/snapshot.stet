@@ -1,7 +1,7 @@
 // Reads the tables into a Hotel.
 import sql { Row }
 import server/db { Tx }
-import ./access
+import ./access { Turn }
 import ./hotel { Hotel, Position, Room }
 import ./rooms { RoomRow }
 
@@ -29,6 +29,18 @@ fn load(edit tx: Tx, wanted: sql.Rows<access.Rooms>) -> Hotel {
   for side in sides {
     edit room = hotel.rooms.get(side.room) else panic("a side's room was loaded")
     room.doors[side.neighbor] = side.position
+  }
+
+  // A room is held by the party that's in it, or else by the first that's due.
+  first_turns = tx.all<Turn>("""
+    select distinct on (room) * from {access.turns()} turn
+    where room in (select room.number from {wanted})
+    order by room, is_checked_in desc, arrives_at, party
+    """)
+
+  for turn in first_turns {
+    edit room = hotel.rooms.get(turn.room) else panic("a booking's room was loaded")
+    room.holder = turn.holder
   }
 
   hotel

@@ -1,0 +1,66 @@
+// What there is to do, and what each suite is still waiting for. All staff may see these.
+import error
+import json { Json }
+import server/db { Page, Tx }
+import server/http { SignedIn }
+import server/owned
+import server/verbs { Verbs }
+import ./access { Stay }
+import ./hotel { Hotel }
+import ./jobs { Job }
+import ./snapshot
+import ./suite { Holdup, Suite }
+
+pub fn add_routes(edit router: http.Router<Text>) {
+  router.query("GET /jobs", list_jobs)
+  router.query("GET /jobs/mine", list_own_jobs)
+  router.query("GET /suites", list_suites)
+  router.query("GET /suites/:party", show_suite)
+}
+
+data JobList is Json { jobs: List<Job> }
+
+fn list_jobs(_: SignedIn<Text>, edit tx: Tx) -> JobList {
+  JobList { jobs: jobs.plan(snapshot.whole(edit tx)) }
+}
+
+fn list_own_jobs(caller: SignedIn<Text>, edit tx: Tx) -> JobList {
+  id = caller.id.to_int() else panic("a caller's id is their account's")
+  JobList { jobs: jobs.plan(snapshot.whole(edit tx)).filter(job => job.housekeeper == id) }
+}
+
+type Status = held_up | released | checked_in
+
+data Report is Json {
+  party: Int,
+  arrives_at: Moment,
+  rooms: Set<Text>,
+  status: Status,
+  holdups: List<Holdup>,
+}
+
+fn report_on(stay: Stay, hotel: Hotel) -> Report {
+  claim (result.status == :released)
+    == (not stay.is_checked_in
+      and Suite { party: stay.id, rooms: stay.rooms }.holdups(hotel).is_empty())
+
+  Stay { id: party, arrives_at, rooms, is_checked_in } = stay
+  if is_checked_in {
+    return Report { party, arrives_at, rooms, status: :checked_in, holdups: [] }
+  }
+
+  holdups = Suite { party, rooms }.holdups(hotel)
+  status: Status = if holdups.is_empty() { :released } else { :held_up }
+  Report { party, arrives_at, rooms, status, holdups }
+}
+
+fn list_suites(_: SignedIn<Text>, edit tx: Tx, paging: owned.Wanted<100>) -> Page<Report> {
+  page = tx.page<Stay>(access.stays(), "arrives_at, id", paging.page())
+  hotel = snapshot.around(edit tx, Set.of(page.items.flat_map(stay => stay.rooms.keys())))
+  Page { items: page.items.map(stay => report_on(stay, hotel)), next: page.next }
+}
+
+fn show_suite(_: SignedIn<Text>, edit tx: Tx, party: Int) -> Report {
+  stay = error.found(tx.find<Stay>(access.stays(), party))
+  report_on(stay, snapshot.around(edit tx, stay.rooms))
+}

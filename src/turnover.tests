@@ -1,0 +1,64 @@
+import keys { KeyChecks }
+import server/scenarios
+import ./scene { add_corridor, add_room, admin, clean, enter, hire, set_side, with_server }
+
+with scenarios
+with Keys, KeyChecks = scene.fake_keys()
+
+test "each housekeeper gets the jobs inside their own rooms, earliest arrival first" {
+  with_server(() => {
+    (ana_id, ana) = hire("ana", :housekeeper)
+    add_corridor(3, :open)
+    for room in ["1", "3"] { _ = add_room(room, ana_id) }
+    _ = enter(admin(), "Okafor", ["1", "2"], hour: 16)
+    silva = enter(admin(), "Silva", ["3"], hour: 14).int_at("id")
+
+    own = ana.get("/jobs/mine")
+    listed = json.decode<JobList>(own.body).jobs.map(job => "{job.action.name} {job.room}")
+    expect listed == ["lock 3", "clean 3", "clean 1"]
+    expect own.int_at("jobs.0.purpose.party") == silva
+
+    // Room 2 has no housekeeper, so its two jobs are only on the whole list.
+    expect ana.get("/jobs").int_at("jobs.size") == 5
+  })
+}
+
+test "a suite says what holds it up, and is released only for as long as nothing does" {
+  with_server(() => {
+    (_, ana) = hire("ana", :housekeeper)
+    add_corridor(3, :open)
+    _ = set_side(ana, "1", "2", :locked)
+    _ = clean(ana, "2")
+    path = "/suites/{enter(admin(), "Okafor", ["1", "2"]).int_at("id")}"
+
+    held = ana.get(path)
+    expect held.text_at("status") == "held_up" and held.int_at("holdups.size") == 3
+    expect held.json_at("holdups.0") == `{"reason":"dirty","room":"1"}`
+    expect held.json_at("holdups.1") == `{"reason":"open_door","room":"2","leads_to":"3"}`
+    expect held.json_at("holdups.2") == `{"reason":"not_joined","parts":[["1"],["2"]]}`
+
+    _ = clean(ana, "1")
+    _ = set_side(ana, "2", "3", :locked)
+    _ = set_side(ana, "1", "2", :open)
+    expect ana.get(path).text_at("status") == "released"
+
+    _ = set_side(ana, "2", "3", :open)
+    expect ana.get(path).text_at("status") == "held_up"
+  })
+}
+
+test "a room goes to the earliest arrival, and in a tie to the party that was entered first" {
+  with_server(() => {
+    add_corridor(1, :locked)
+    _ = clean(admin(), "1")
+    ids = [16, 14, 14].map(hour => enter(admin(), "Okafor", ["1"], hour).int_at("id"))
+
+    suites = admin().get("/suites")
+    expect suites.int_at("items.0.party") == ids[1]
+    expect suites.text_at("items.0.status") == "released"
+    for later in 1..=2 {
+      expect suites.text_at("items.{later}.holdups.0.reason") == "reserved"
+      expect suites.int_at("items.{later}.holdups.0.party") == ids[1]
+    }
+  })
+}
