@@ -6,6 +6,7 @@ import json { Json }
 import keys
 import sql { Row }
 import server/auth
+import server/db { Tx }
 import server/http { SignedIn, Staff }
 import server/tables
 import server/verbs
@@ -77,6 +78,11 @@ Rooms is tables.Shared { name = "room" }
 pub fn rooms() -> sql.Rows<Rooms> { Rooms.rows().read_only() }
 pub fn rooms_to_set_up(_: Manager) -> sql.Writable<Rooms, sql.Everyone> { Rooms.rows() }
 pub fn rooms_to_report(_: Housekeeping) -> sql.Writable<Rooms, sql.Everyone> { Rooms.rows() }
+
+// This is the only change that the desk may make to a room.
+pub fn mark_dirty(_: Desk, edit tx: Tx, numbers: Set<Text>) {
+  tx.execute("update {Rooms.rows()} set is_clean = false where number = any({numbers})")
+}
 
 pub type Sides {}
 Sides is tables.Shared { name = "door_side" }

@@ -1,5 +1,6 @@
 // The tables.
 import server/db
+import server/db_rules
 import server/idempotency_sql
 
 pub type Migrations {}
@@ -55,6 +56,14 @@ pub Migrations is db.Schema {
           room text collate "C" not null references room,
           primary key (party, room));
         create index booking_by_room on booking (room)
+        """,
+    ),
+    db_rules.always(
+      "one_party_in_a_room",
+      "room",
+      """
+        (select count(*) from booking join party on party.id = booking.party
+          where booking.room = room.number and party.is_checked_in) <= 1
         """,
     ),
   ]

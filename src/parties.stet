@@ -1,4 +1,4 @@
-// The front desk enters parties, with their rooms and arrival times.
+// The front desk enters parties, with their rooms and arrival times, and checks them in and out.
 import error
 import json { Json }
 import sql { Row }
@@ -7,17 +7,19 @@ import server/http { Created }
 import server/owned
 import server/row
 import server/verbs { Verbs }
-import ./access { Desk }
+import ./access { Desk, Stay }
 import ./accounts { Added, Name }
 import ./rooms { RoomNumber }
 import ./snapshot
-import ./suite
+import ./suite { Suite }
 
 pub fn add_routes(edit router: http.Router<Text>) {
   router.read("GET /parties", list_parties)
   router.query("GET /parties/:id", show_party)
   router.change("POST /parties", add_party)
   router.change("DELETE /parties/:id", cancel)
+  router.change("POST /parties/:id/check-in", check_in)
+  router.change("POST /parties/:id/check-out", check_out)
 }
 
 data Party is Json, Row {
@@ -80,6 +82,46 @@ fn book(desk: Desk, edit tx: Tx, party: Int, rooms: Set<Text>) {
   _ = tx.insert_all(access.bookings(desk), rooms.map(room => Booking { party, room }))
 }
 
+fn find_stay(edit tx: Tx, id: Int) -> Stay { error.found(tx.find<Stay>(access.stays(), id)) }
+
+fn already_checked_in() -> error.Error {
+  error.conflict("that party has checked in", code: "checked_in")
+}
+
 fn cancel(desk: Desk, edit tx: Tx, id: Int) {
+  if find_stay(edit tx, id).is_checked_in { fail already_checked_in() }
+  tx.must_change("delete from {access.parties(desk)} where id = {id}")
+}
+
+fn check_in(desk: Desk, edit tx: Tx, id: Int) {
+  claim before move_in(_, _, entered) {
+    any Suite.holdups(checked, _) returned holdups { checked == entered and holdups.is_empty() }
+  }
+
+  stay = find_stay(edit tx, id)
+  if stay.is_checked_in { fail already_checked_in() }
+  booked = Suite { party: id, rooms: stay.rooms }
+  if not booked.holdups(snapshot.around(edit tx, booked.rooms)).is_empty() {
+    fail error.conflict("the suite isn't released, and /suites/{id} says why", code: "not_released")
+  }
+
+  move_in(desk, edit tx, booked)
+}
+
+fn move_in(desk: Desk, edit tx: Tx, entered: Suite) {
+  tx.must_change(
+    "update {access.parties(desk)} set is_checked_in = true where id = {entered.party}"
+  )
+  access.mark_dirty(desk, edit tx, entered.rooms)
+}
+
+// The rooms are marked dirty again, since they may have been cleaned during the stay.
+fn check_out(desk: Desk, edit tx: Tx, id: Int) {
+  stay = find_stay(edit tx, id)
+  if not stay.is_checked_in {
+    fail error.conflict("that party hasn't checked in", code: "not_checked_in")
+  }
+
+  access.mark_dirty(desk, edit tx, stay.rooms)
   tx.must_change("delete from {access.parties(desk)} where id = {id}")
 }

@@ -66,3 +66,6 @@ pub fn entry(name: Str, rooms: [Str], hour: Int = 15) -> Text {
 pub fn enter(client: TestClient, name: Str, rooms: [Str], hour: Int = 15) -> Reply {
   client.post("/parties", entry(name, rooms, hour))
 }
+
+pub fn arrive(party: Int) -> Reply { admin().post("/parties/{party}/check-in", "") }
+pub fn depart(party: Int) -> Reply { admin().post("/parties/{party}/check-out", "") }
