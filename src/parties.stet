@@ -17,6 +17,7 @@ pub fn add_routes(edit router: http.Router<Text>) {
   router.read("GET /parties", list_parties)
   router.query("GET /parties/:id", show_party)
   router.change("POST /parties", add_party)
+  router.change("PUT /parties/:id", rebook)
   router.change("DELETE /parties/:id", cancel)
   router.change("POST /parties/:id/check-in", check_in)
   router.change("POST /parties/:id/check-out", check_out)
@@ -57,6 +58,25 @@ fn add_party(desk: Desk, edit tx: Tx, entry: Entry) -> Created<Added> {
 
   book(desk, edit tx, added.id, rooms)
   Created(added)
+}
+
+// Guests who have checked in may give rooms up. They can't add any, which would skip the release.
+fn rebook(desk: Desk, edit tx: Tx, id: Int, entry: Entry) {
+  stay = find_stay(edit tx, id)
+  rooms = as_suite(edit tx, entry.rooms)
+  given_up = stay.rooms.difference(rooms)
+  if stay.is_checked_in {
+    if not stay.rooms.has_all(rooms) { fail already_checked_in() }
+    access.mark_dirty(desk, edit tx, given_up)
+  }
+
+  tx.must_change("""
+    update {access.parties(desk)} set name = {entry.name}, arrives_at = {entry.arrives_at}
+    where id = {id}
+    """)
+
+  tx.execute("delete from {access.bookings(desk)} where party = {id} and room = any({given_up})")
+  book(desk, edit tx, id, rooms.difference(stay.rooms))
 }
 
 // Refuses rooms that could never be released together.

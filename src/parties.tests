@@ -1,7 +1,9 @@
 import keys { KeyChecks }
 import server/scenarios
 import server/test_db
-import ./scene { add_corridor, admin, arrive, clean, depart, enter, hire, set_side, with_server }
+import ./scene {
+  add_corridor, admin, arrive, clean, depart, enter, entry, hire, set_side, with_server,
+}
 
 with scenarios
 with Keys, KeyChecks = scene.fake_keys()
@@ -85,5 +87,35 @@ test "the database refuses two parties in one room" {
         ..,
       }
     }
+  })
+}
+
+test "the jobs follow a change of rooms or of arrival time" {
+  with_server(() => {
+    add_corridor(3, :locked)
+    _ = enter(admin(), "Okafor", ["1"], hour: 14)
+    silva = enter(admin(), "Silva", ["2"], hour: 16).int_at("id")
+    expect admin().get("/jobs").text_at("jobs.0.room") == "1"
+
+    expect admin().put("/parties/{silva}", entry("Silva", ["3"], hour: 12)).status() == 204
+    jobs = admin().get("/jobs")
+    expect jobs.text_at("jobs.0.room") == "3"
+    expect jobs.text_at("jobs.2.room") == "2" and jobs.text_at("jobs.2.purpose.kind") == "routine"
+  })
+}
+
+test "guests can't add a room, and one that they give up is locked off and cleaned" {
+  with_server(() => {
+    add_corridor(2, :open)
+    id = enter(admin(), "Okafor", ["1", "2"]).int_at("id")
+    for room in ["1", "2"] { _ = clean(admin(), room) }
+    expect arrive(id).status() == 204
+    _ = clean(admin(), "2")
+
+    expect admin().put("/parties/{id}", entry("Okafor", ["1"])).status() == 204
+    jobs = admin().get("/jobs")
+    expect jobs.text_at("jobs.0.purpose.kind") == "urgent"
+    expect jobs.text_at("jobs.2.action") == "clean" and jobs.text_at("jobs.2.room") == "2"
+    expect admin().put("/parties/{id}", entry("Okafor", ["1", "2"])).text_at("code") == "checked_in"
   })
 }
