@@ -14,6 +14,7 @@ pub fn add_routes(edit router: http.Router<Text>) {
   router.query("GET /rooms/:room/doors", list_doors)
   router.change("POST /rooms/:room/doors", add_door)
   router.change("PUT /rooms/:room/doors/:neighbor", report_side)
+  router.change("DELETE /rooms/:room/doors/:neighbor", remove_door)
   router.query("GET /spaces", list_spaces)
 }
 
@@ -45,6 +46,23 @@ fn add_door(manager: Manager, edit tx: Tx, room: RoomNumber, door: Door) {
     SideRow { room, neighbor: door.to, position: door.this_side },
     SideRow { room: door.to, neighbor: room, position: door.other_side },
   ])
+}
+
+// A door inside a booked suite stays, or that suite might never be joined.
+fn remove_door(manager: Manager, edit tx: Tx, room: RoomNumber, neighbor: RoomNumber) {
+  party_in_both = tx.one<Int>("""
+    select party from {access.turns()} turn where room in ({room}, {neighbor})
+    group by party having count(*) = 2 limit 1
+    """)
+
+  if party_in_both is some(party) {
+    fail error.conflict("party {party} has booked both rooms", code: "door_in_suite")
+  }
+
+  tx.must_change("""
+    delete from {access.sides_to_set_up(manager)}
+    where (room, neighbor) in (({room}, {neighbor}), ({neighbor}, {room}))
+    """)
 }
 
 data Report is Json { position: Position }

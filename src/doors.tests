@@ -1,6 +1,6 @@
 import keys { KeyChecks }
 import server/scenarios
-import ./scene { add_corridor, connect, admin, hire, set_side, with_server }
+import ./scene { add_corridor, connect, admin, enter, hire, set_side, with_server }
 
 with scenarios
 with Keys, KeyChecks = scene.fake_keys()
@@ -28,5 +28,18 @@ test "a door is between two rooms that exist, and is only added once" {
     expect connect("9", "1", :open).status() == 404
     expect admin().delete("/rooms/1").status() == 409
     expect admin().get("/spaces").json_at("spaces") == `[["1"],["2"]]`
+  })
+}
+
+test "a door can be removed once no suite depends on it" {
+  with_server(() => {
+    add_corridor(2, :open)
+    party = enter(admin(), "Okafor", ["1", "2"]).int_at("id")
+    expect admin().delete("/rooms/1/doors/2").text_at("code") == "door_in_suite"
+
+    _ = admin().delete("/parties/{party}")
+    expect admin().delete("/rooms/1/doors/2").status() == 204
+    expect admin().get("/rooms/2/doors").int_at("doors.size") == 0
+    expect admin().delete("/rooms/2/doors/1").status() == 404
   })
 }
