@@ -1,4 +1,4 @@
-// Managers add accounts, and hand out their tokens.
+// Managers add accounts, and hand out and revoke their tokens.
 import json { Json }
 import sql { Row }
 import server/auth
@@ -15,6 +15,7 @@ pub fn add_routes(edit router: http.Router<Text>) {
 
   // A token is never stored, so a retry can't be sent the same one. It gets a new one.
   router.change("POST /accounts/:id/token", replace_token, key: :ignored)
+  router.change("DELETE /accounts/:id/token", revoke_token)
 }
 
 pub type Name = Text where 1 <= it.char_count() <= 200
@@ -40,4 +41,8 @@ fn replace_token(manager: Manager, edit tx: Tx, id: Int) -> http.Response {
   token = auth.new_token()
   tx.must_change("update {access.accounts(manager)} set token_hash = {token.hash} where id = {id}")
   http.json_with_token(201, "token", token)
+}
+
+fn revoke_token(manager: Manager, edit tx: Tx, id: Int) {
+  tx.must_change("update {access.accounts(manager)} set token_hash = null where id = {id}")
 }
