@@ -21,6 +21,10 @@ fn set_up_staff(name: Str) -> Customer {
     _ = clean(housekeeper, room)
   }
 
+  spare = "{housekeeper_id}03"
+  _ = add_room(spare)
+  expect manager.delete("/rooms/{spare}").status() == 204
+
   _ = connect(first, second, :open)
   _ = set_side(housekeeper, first, second, :locked)
   _ = housekeeper.get("/rooms/{first}/doors")
