@@ -1,0 +1,103 @@
+#!/usr/bin/env python3
+"""Runs the built server through a turnover, with several staff calling at once.
+
+Yesterday the whole hotel was one suite. Today it's a party in every two rooms.
+Set ROOMS to try another size.
+"""
+import http.client
+import json
+import os
+import secrets
+import subprocess
+import threading
+import time
+from concurrent.futures import ThreadPoolExecutor
+from datetime import datetime, timedelta, timezone
+
+ROOMS = [f"{number:05}" for number in range(int(os.environ.get("ROOMS", 1000)))]
+TOKEN = secrets.token_hex(16)
+NOON = datetime(2027, 3, 1, 12, tzinfo=timezone.utc)
+caller = threading.local()
+
+
+def call(method, path, body=None, status=200):
+    if not hasattr(caller, "connection"):
+        connection = http.client.HTTPConnection("127.0.0.1", int(os.environ["PORT"]), timeout=60)
+        connection.connect()
+        caller.connection = connection
+    headers = {"Authorization": f"Bearer {TOKEN}", "Content-Type": "application/json"}
+    caller.connection.request(method, path, None if body is None else json.dumps(body), headers)
+    reply = caller.connection.getresponse()
+    text = reply.read()
+    assert reply.status == status, (method, path, reply.status, text)
+    return json.loads(text) if text else None
+
+
+def together(work, items):
+    with ThreadPoolExecutor(8) as staff:
+        return list(staff.map(work, items))
+
+
+def add_open_door(rooms):
+    door = {"to": rooms[1], "this_side": "open", "other_side": "open"}
+    call("POST", f"/rooms/{rooms[0]}/doors", door, 204)
+
+
+def enter(rooms):
+    # The far end of the hotel arrives first.
+    arrives_at = NOON - timedelta(seconds=int(rooms[0]))
+    party = {"name": "Okafor", "arrives_at": arrives_at.isoformat(), "rooms": rooms}
+    return call("POST", "/parties", party, 201)["id"]
+
+
+def check_in(party):
+    call("POST", f"/parties/{party}/check-in", status=204)
+
+
+def do_job(job):
+    if job["action"] == "clean":
+        call("PUT", f"/rooms/{job['room']}/cleaning", {"is_clean": True}, 204)
+    else:
+        position = {"lock": "locked", "open": "open"}[job["action"]]
+        call("PUT", f"/rooms/{job['room']}/doors/{job['door_to']}", {"position": position}, 204)
+
+
+def turn_over():
+    together(lambda room: call("PUT", f"/rooms/{room}", {}, 204), ROOMS)
+    together(add_open_door, zip(ROOMS, ROOMS[1:]))
+    assert call("GET", "/spaces")["spaces"] == [ROOMS]
+
+    family = enter(ROOMS)
+    assert len(call("GET", f"/suites/{family}")["holdups"]) == len(ROOMS)
+    together(do_job, call("GET", "/jobs")["jobs"])
+    check_in(family)
+
+    pairs = [ROOMS[index : index + 2] for index in range(0, len(ROOMS), 2)]
+    parties = together(enter, pairs)
+    assert call("GET", "/jobs")["jobs"] == []
+    call("POST", f"/parties/{family}/check-out", status=204)
+
+    jobs = call("GET", "/jobs")["jobs"]
+    assert len(jobs) == len(ROOMS) + 2 * (len(pairs) - 1)
+    assert list(dict.fromkeys(job["purpose"]["party"] for job in jobs)) == parties[::-1]
+    together(do_job, jobs)
+    assert call("GET", "/spaces")["spaces"] == pairs
+    assert {suite["status"] for suite in call("GET", "/suites")["items"]} == {"released"}
+    together(check_in, parties)
+
+
+def wait_until_up():
+    for _ in range(300):
+        try:
+            return call("GET", "/rooms")
+        except ConnectionRefusedError:
+            time.sleep(0.1)
+    raise TimeoutError("the server didn't start")
+
+
+with subprocess.Popen([os.environ["PROGRAM"]], env={**os.environ, "ADMIN_TOKEN": TOKEN}) as server:
+    try:
+        wait_until_up()
+        turn_over()
+    finally:
+        server.terminate()
