@@ -13,3 +13,19 @@
 4. Nobody is given a room that another party is still in.
 5. A job for an earlier arrival is never listed after one for a later arrival.
 6. A suite that's held up always says why, and once its rooms are its own, doing the listed jobs releases it.
+
+## Other rules
+- A room is held by the party that's in it, or else by the earliest that's due. A tie goes to the party that was entered first.
+- The clock changes nothing. A party may check in early, and one that never comes holds its rooms until the desk cancels or rebooks it.
+- A release isn't final until check-in. A later report, or an earlier booking of one of its rooms, holds the suite up again.
+- A side of a door that's shut but not locked is reported as `open`.
+- A party's doors get no job to open them while an open door leads out of its rooms, or if their rooms are already joined another way.
+- There's no job to clean an occupied room, to open a door for guests who have checked in, or to lock a door between two rooms that nobody holds.
+- A job belongs to the housekeeper of the room that it's done in. If the room has none, it's only on the whole list. Any housekeeper may report on any room.
+- One arrival's jobs go lock, clean, open. Parties that arrive together are served in the order that they were entered.
+- A room is dirty when it's added, and at check-in and check-out.
+- A party that has checked in can give up rooms, which become dirty, but can't add any or be canceled. Checking out deletes the party.
+- Housekeepers see a party's id, and never its name.
+- A room can't be removed while it has a door or a booking, nor a door while one party has booked both of its rooms. Two rooms have at most one door between them.
+- A room's number is 1 to 20 digits, capitals or hyphens, and a name is 1 to 200 characters.
+- ADMIN_TOKEN can only be revoked by changing that setting.

@@ -1,2 +1,75 @@
 # Connecting Room Turnover
-An HTTP service on Postgres that follows the connecting doors between hotel rooms, and tells housekeepers what to clean, lock and open. SPEC.md describes it, and NOTES.md has its rules.
+An HTTP service for one hotel, which keeps its data in Postgres. It follows the connecting doors between rooms, tells each housekeeper what to clean, lock and open, and tells the front desk what still holds up each party's suite. NOTES.md has its rules, and the questions that SPEC.md leaves open.
+
+## Running it
+It needs Postgres 14 or later. `stet release` builds it into out/, to run on the database that DATABASE_URL names. It listens on HOST and PORT, which are 127.0.0.1 and 8080 by default, and HOSTS lists the names that it answers to. To try it on a development database:
+
+    export ADMIN_TOKEN=$(openssl rand -hex 16)   # the first manager's token
+    stet run &
+
+Once it's listening, give Ana three rooms that were one suite yesterday, and book two of them:
+
+    api() { curl -s -w '\n' -X "$1" "127.0.0.1:8080$2" -H "Authorization: Bearer $TOKEN" ${3:+--json} ${3:+"$3"}; }
+    TOKEN=$ADMIN_TOKEN
+    api POST /accounts '{"name": "Ana", "role": "housekeeper"}'
+    ANA=$(api POST /accounts/2/token | jq -r .token)
+    for room in 101 102 103; do api PUT /rooms/$room '{"housekeeper": 2}'; done
+    api POST /rooms/101/doors '{"to": "102", "this_side": "open", "other_side": "open"}'
+    api POST /rooms/102/doors '{"to": "103", "this_side": "open", "other_side": "open"}'
+    api POST /parties '{"name": "Okafor", "arrives_at": "2027-03-01T15:00:00Z", "rooms": ["101", "102"]}'
+    api GET /suites/1
+
+The suite is `held_up`, and its `holdups` say why:
+
+    [{"reason":"dirty","room":"101"},{"reason":"dirty","room":"102"},{"reason":"open_door","room":"102","leads_to":"103"}]
+
+Ana works through her list, and the party can check in:
+
+    TOKEN=$ANA
+    api GET /jobs/mine
+    api PUT /rooms/102/doors/103 '{"position": "locked"}'
+    api PUT /rooms/103/doors/102 '{"position": "locked"}'
+    for room in 101 102; do api PUT /rooms/$room/cleaning '{"is_clean": true}'; done
+    TOKEN=$ADMIN_TOKEN
+    api POST /parties/1/check-in
+
+## Routes
+An account's role is `housekeeper`, `front_desk` or `manager`. A manager may use every route.
+
+| Who | Route | What it does |
+|-|-|-|
+| All staff | `GET /jobs/mine`, `GET /jobs` | Lists the caller's jobs, or everyone's, in the order to do them |
+| | `GET /suites`, `GET /suites/:party` | Says if a suite is `held_up`, `released` or `checked_in`, and what holds it up |
+| | `GET /spaces` | Groups the rooms that open doors really join |
+| | `GET /rooms`, `GET /rooms/:room/doors` | Shows what was last reported |
+| Housekeepers | `PUT /rooms/:room/cleaning` | Reports a room clean or dirty |
+| | `PUT /rooms/:room/doors/:neighbor` | Reports that room's side of a door `open` or `locked` |
+| Front desk | `GET`, `POST /parties` | Lists parties, or enters one |
+| | `GET`, `PUT`, `DELETE /parties/:id` | Shows, rebooks or cancels a party |
+| | `POST /parties/:id/check-in`, `…/check-out` | Checks a party in, if its suite is released, or out |
+| Managers | `PUT`, `DELETE /rooms/:room` | Adds or reassigns a room, or removes it |
+| | `POST /rooms/:room/doors`, `DELETE …/doors/:neighbor` | Adds or removes a door |
+| | `GET`, `POST /accounts` | Lists accounts, or adds one |
+| | `POST`, `DELETE /accounts/:id/token` | Replaces or revokes an account's token |
+| Anyone | `GET /healthz` | Says if the server is ready |
+
+A job's `action` is `lock`, `clean` or `open`, and it leaves the list when its result is reported. The `kind` of its `purpose` sets its place: `urgent` if an open door leads out of an occupied room, then `arrival` by the time of the arrival that waits for it, and then `routine`. **Fetch the list again before opening a door,** since a rebooking or a report may have withdrawn that job.
+
+A holdup's `reason` is `occupied` or `reserved` (another party is in the room, or is due there first), `dirty`, `open_door` or `not_joined`.
+
+Accounts, rooms, parties and suites come in pages, so pass a reply's `next` as `?after=`. A write that's sent again with the same `Idempotency-Key` header is only done once, apart from replacing a token.
+
+## What's proved, and what's tested
+Proved, for any hotel once it has been read from the database:
+- A suite is only shown as released, or checked in to, if its party holds all its rooms, they're clean and joined, and no open door leads outside it.
+- A door with either side locked isn't passable. The search from a room finds all the rooms that can be reached from it, and no others.
+- Whichever jobs on one list are done, they make no new way from one party's room to another's. That doesn't cover a list that has gone out of date.
+- Jobs are in the order above, going by the purpose that each was given.
+
+Checked by the database on every write: no room has two parties checked in, and every door has two sides.
+
+Only tested:
+- That a suite which is ready does get released, the holdups that it names, and the list of spaces.
+- Which purpose and housekeeper each job gets, and that doing the jobs releases every suite in its turn.
+- Reading and saving the data, which includes choosing the party that holds each room.
+- Roles, retries, and callers who race.
