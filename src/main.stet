@@ -34,7 +34,9 @@ fn main() {
     fail config.invalid("ADMIN_TOKEN", "it's under 16 bytes, so it could be guessed")
   }
 
-  http_config = http.Config { staff_role: Int(Role.manager) }
+  // A list of jobs is planned from the whole hotel, and a suite may be of any length, so a request
+  // gets more CPU time than usual.
+  http_config = http.Config { cpu: 2s, staff_role: Int(Role.manager) }
 
   // Check the settings first, since a migration can't be undone.
   http_config.validate(host)
