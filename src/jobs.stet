@@ -201,6 +201,5 @@ proof fn new_walks_stay_in_one_suite(before: Hotel, jobs: [Job], after: Hotel, w
 
   if walk.size > 1 {
     new_walks_stay_in_one_suite(before, jobs, after, walk[..walk.size - 1])
-    prove after.is_passable(walk[walk.size - 2], walk[walk.size - 1])
   }
 }
