@@ -45,3 +45,6 @@ pub fn Hotel.holder(self, room: Str) -> Holder? { (try @rooms.get(room)).holder 
 
 // Returns the id of the party that holds the room.
 pub fn Hotel.party(self, room: Str) -> Int? { @holder(room)?.party }
+
+pub spec fn Hotel.is_occupied(self, room: Str) -> Bool { @holder(room)?.is_checked_in == true }
+pub spec fn Hotel.is_dirty(self, room: Str) -> Bool { @rooms.get(room)?.is_clean == false }

@@ -24,6 +24,14 @@ pub fn Suite.holdups(self, hotel: Hotel) -> List<Holdup> {
   claim result.is_empty()
     == (@is_own_and_clean(hotel) and @is_shut_off(hotel) and @is_joined(hotel))
 
+  // Each holdup is true of the room, the door or the party that it names.
+  claim every holdup in result { @is_held_up_by(hotel, holdup) }
+
+  // None is left out.
+  claim every room in @rooms { @names_state_of(hotel, room, result) }
+  claim every room in @rooms { @names_ways_out_of(hotel, room, result) }
+  claim @is_joined(hotel) or any holdup in result { holdup is :not_joined(_) }
+
   var holdups = @room_holdups(hotel) + @door_holdups(hotel)
   if not @is_joined(hotel) {
     parts = spaces.groups(hotel, @rooms.keys(), (from, to) => @is_way_within(hotel, from, to))
@@ -31,6 +39,37 @@ pub fn Suite.holdups(self, hotel: Hotel) -> List<Holdup> {
   }
 
   holdups
+}
+
+spec fn Suite.is_held_up_by(self, hotel: Hotel, holdup: Holdup) -> Bool {
+  match holdup {
+    :occupied(taken) => @waits_for(hotel, taken) and hotel.is_occupied(taken.room)
+    :reserved(taken) => @waits_for(hotel, taken) and not hotel.is_occupied(taken.room)
+    :dirty(dirty) => @rooms.has(dirty.room) and hotel.is_dirty(dirty.room)
+    :open_door(way) => @is_way_out(hotel, way.room, way.leads_to)
+    :not_joined(_) => true
+  }
+}
+
+spec fn Suite.waits_for(self, hotel: Hotel, taken: TakenRoom) -> Bool {
+  @rooms.has(taken.room) and hotel.party(taken.room) == taken.party and taken.party != @party
+}
+
+spec fn Suite.is_way_out(self, hotel: Hotel, room: Str, neighbor: Str) -> Bool {
+  @rooms.has(room) and not @rooms.has(neighbor) and hotel.is_passable(room, neighbor)
+}
+
+spec fn Suite.names_state_of(self, hotel: Hotel, room: Text, holdups: [Holdup]) -> Bool {
+  if hotel.is_dirty(room) and not holdups.has(:dirty(DirtyRoom { room })) { return false }
+  party = hotel.party(room) else return false
+  taken = TakenRoom { room, party }
+  party == @party or holdups.has(:occupied(taken)) or holdups.has(:reserved(taken))
+}
+
+spec fn Suite.names_ways_out_of(self, hotel: Hotel, room: Text, holdups: [Holdup]) -> Bool {
+  every leads_to: Text {
+    if @is_way_out(hotel, room, leads_to) { holdups.has(:open_door(WayOut { room, leads_to })) }
+  }
 }
 
 spec fn Suite.is_own_and_clean(self, hotel: Hotel) -> Bool {
@@ -41,6 +80,8 @@ spec fn Suite.is_own_and_clean(self, hotel: Hotel) -> Bool {
 
 fn Suite.room_holdups(self, hotel: Hotel) -> List<Holdup> {
   claim result.is_empty() == @is_own_and_clean(hotel)
+  claim every holdup in result { @is_held_up_by(hotel, holdup) }
+  claim every room in @rooms { @names_state_of(hotel, room, result) }
 
   var holdups = List<Holdup>()
   for number in @rooms {
@@ -67,11 +108,13 @@ spec fn Suite.is_shut_off(self, hotel: Hotel) -> Bool {
 
 fn Suite.door_holdups(self, hotel: Hotel) -> List<Holdup> {
   claim result.is_empty() == @is_shut_off(hotel)
+  claim every holdup in result { @is_held_up_by(hotel, holdup) }
+  claim every room in @rooms { @names_ways_out_of(hotel, room, result) }
 
   var holdups = List<Holdup>()
   for room in @rooms {
     outside = hotel.open_neighbors(room).filter(neighbor => not @rooms.has(neighbor))
-    for leads_to in outside { holdups.push(:open_door(WayOut { room, leads_to })) }
+    holdups += outside.map(leads_to => Holdup.open_door(WayOut { room, leads_to }))
   }
 
   holdups
