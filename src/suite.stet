@@ -21,8 +21,7 @@ pub data Parts { parts: List<List<Text>> }
 
 // Returns everything that holds up the suite. It's released when there's nothing.
 pub fn Suite.holdups(self, hotel: Hotel) -> List<Holdup> {
-  claim result.is_empty()
-    == (@is_own_and_clean(hotel) and @is_shut_off(hotel) and @is_joined(hotel))
+  claim result.is_empty() == @is_ready(hotel)
 
   // Each holdup is true of the room, the door or the party that it names.
   claim every holdup in result { @is_held_up_by(hotel, holdup) }
@@ -30,15 +29,16 @@ pub fn Suite.holdups(self, hotel: Hotel) -> List<Holdup> {
   // None is left out.
   claim every room in @rooms { @names_state_of(hotel, room, result) }
   claim every room in @rooms { @names_ways_out_of(hotel, room, result) }
-  claim @is_joined(hotel) or any holdup in result { holdup is :not_joined(_) }
+  claim @is_one_space(hotel) or any holdup in result { holdup is :not_joined(_) }
 
   var holdups = @room_holdups(hotel) + @door_holdups(hotel)
-  if not @is_joined(hotel) {
-    parts = spaces.groups(hotel, @rooms.keys(), (from, to) => @is_way_within(hotel, from, to))
-    holdups.push(:not_joined(Parts { parts }))
-  }
-
+  if not @is_joined(hotel) { holdups.push(:not_joined(Parts { parts: @parts(hotel) })) }
   holdups
+}
+
+// The spec's rule for releasing a suite.
+pub spec fn Suite.is_ready(self, hotel: Hotel) -> Bool {
+  @is_own_and_clean(hotel) and @is_shut_off(hotel) and @is_one_space(hotel)
 }
 
 spec fn Suite.is_held_up_by(self, hotel: Hotel, holdup: Holdup) -> Bool {
@@ -47,7 +47,7 @@ spec fn Suite.is_held_up_by(self, hotel: Hotel, holdup: Holdup) -> Bool {
     :reserved(taken) => @waits_for(hotel, taken) and not hotel.is_occupied(taken.room)
     :dirty(dirty) => @rooms.has(dirty.room) and hotel.is_dirty(dirty.room)
     :open_door(way) => @is_way_out(hotel, way.room, way.leads_to)
-    :not_joined(_) => true
+    :not_joined(split) => split.parts.size > 1 and @falls_into(hotel, split.parts)
   }
 }
 
@@ -57,6 +57,20 @@ spec fn Suite.waits_for(self, hotel: Hotel, taken: TakenRoom) -> Bool {
 
 spec fn Suite.is_way_out(self, hotel: Hotel, room: Str, neighbor: Str) -> Bool {
   @rooms.has(room) and not @rooms.has(neighbor) and hotel.is_passable(room, neighbor)
+}
+
+// Each of the suite's rooms is in one part, along with just those that it's joined to.
+spec fn Suite.falls_into(self, hotel: Hotel, parts: [List<Text>]) -> Bool {
+  spaces.are_apart(parts)
+    and (every room in @rooms {
+      any part in parts { part.has(room) }
+    })
+    and (every part in parts {
+      part.size > 0 and every room in part { @rooms.has(room) }
+    })
+    and every part in parts {
+      spaces.is_group(hotel, part, (from, to) => @is_way_within(hotel, from, to))
+    }
 }
 
 spec fn Suite.names_state_of(self, hotel: Hotel, room: Text, holdups: [Holdup]) -> Bool {
@@ -121,10 +135,16 @@ fn Suite.door_holdups(self, hotel: Hotel) -> List<Holdup> {
 }
 
 fn Suite.is_way_within(self, hotel: Hotel, from: Str, to: Str) -> Bool {
-  @rooms.has(to) and hotel.is_passable(from, to)
+  @rooms.has(from) and @rooms.has(to) and hotel.is_passable(from, to)
+}
+
+spec fn Suite.is_one_space(self, hotel: Hotel) -> Bool {
+  spaces.are_all_linked(hotel, @rooms.keys(), (from, to) => @is_way_within(hotel, from, to))
 }
 
 fn Suite.is_joined(self, hotel: Hotel) -> Bool {
+  claim result == @is_one_space(hotel)
+
   // A guest can tour the whole suite, entering each room by an open door from one already seen.
   claim if result {
     any tour: List<Text> {
@@ -135,6 +155,19 @@ fn Suite.is_joined(self, hotel: Hotel) -> Bool {
   }
 
   spaces.are_connected(hotel, @rooms, (from, to) => @is_way_within(hotel, from, to))
+}
+
+fn Suite.parts(self, hotel: Hotel) -> List<List<Text>> {
+  claim @falls_into(hotel, result)
+  claim result.size > 1 or @is_one_space(hotel)
+
+  parts = spaces.groups(hotel, @rooms.keys(), (from, to) => @is_way_within(hotel, from, to))
+  prove spaces.is_sealed(hotel, @rooms.keys(), (from, to) => @is_way_within(hotel, from, to))
+  prove every part in parts {
+    every room in part { @rooms.has(room) }
+  }
+
+  parts
 }
 
 // Returns true if opening the doors among `rooms` would join them all.
