@@ -22,14 +22,29 @@ pub Job is Json
 
 // Returns every job that can be done now, in the order to do them.
 pub fn plan(hotel: Hotel) -> List<Job> {
+  claim every job: Job { result.has(job) == job.is_due(hotel) }
   claim every job in result { job.is_safe(hotel) }
-  claim every later in 0..result.size {
-    every earlier in 0..later { may_precede(result[earlier].purpose, result[later].purpose) }
-  }
+  claim is_in_order(result)
 
   var jobs = locking_jobs(hotel) + cleaning_jobs(hotel) + opening_jobs(hotel)
   jobs.sort_by(job => job.rank())
   jobs
+}
+
+spec fn Job.is_due(self, hotel: Hotel) -> Bool {
+  room = hotel.rooms.get(@room) else return false
+  @housekeeper == room.housekeeper and match (@action, @door_to) {
+    (:clean, none) => needs_cleaning(room, @purpose)
+    (:lock, some(neighbor)) => needs_locking(hotel, @room, neighbor, @purpose)
+    (:open, some(neighbor)) => needs_opening(hotel, @room, neighbor, @purpose)
+    else => false
+  }
+}
+
+spec fn is_in_order(jobs: [Job]) -> Bool {
+  every later in 0..jobs.size {
+    every earlier in 0..later { may_precede(jobs[earlier].purpose, jobs[later].purpose) }
+  }
 }
 
 spec fn may_precede(earlier: Purpose, later: Purpose) -> Bool {
@@ -52,12 +67,44 @@ fn arrival_of(holder: Holder) -> Purpose {
   :arrival(Arrival { party: holder.party, arrives_at: holder.arrives_at })
 }
 
+spec fn Purpose.names(self, holder: Holder?) -> Bool {
+  self is :arrival(arrival)
+    and holder?.party == arrival.party
+    and holder?.arrives_at == arrival.arrives_at
+}
+
+// A job with this purpose is listed no later than that arrival's own.
+spec fn Purpose.is_in_time_for(self, party: Int, arrives_at: Moment) -> Bool {
+  match self {
+    :urgent => true
+    :arrival(arrival) => arrival.arrives_at < arrives_at
+      or (arrival.arrives_at == arrives_at and arrival.party <= party)
+    :routine => false
+  }
+}
+
 // ## Cleaning
+
+spec fn needs_cleaning(room: Room, purpose: Purpose) -> Bool {
+  not room.is_clean and match room.holder {
+    some(holder) => not holder.is_checked_in and purpose.names(holder)
+    none => purpose == :routine
+  }
+}
 
 // A room is turned over once its guests have left.
 fn cleaning_jobs(hotel: Hotel) -> List<Job> {
+  claim every job in result { job.is_due(hotel) }
+  claim every job: Job {
+    if job.action == :clean and job.is_due(hotel) { result.has(job) }
+  }
+
   var jobs = List<Job>()
   for number, room in hotel.rooms {
+    invariant every job: Job {
+      if job.action == :clean and job.is_due(hotel) and not _rest.has(job.room) { jobs.has(job) }
+    }
+
     if room.is_clean or room.holder?.is_checked_in == true { continue }
     purpose = room.holder.map(holder => arrival_of(holder)) else :routine
     jobs.push(Job {
@@ -74,11 +121,43 @@ fn cleaning_jobs(hotel: Hotel) -> List<Job> {
 
 // ## Locking
 
+spec fn needs_locking(hotel: Hotel, room: Text, neighbor: Text, purpose: Purpose) -> Bool {
+  hotel.side(room, neighbor) == :open
+    and hotel.party(room) != hotel.party(neighbor)
+    and is_purpose_of_locking(hotel, room, neighbor, purpose)
+}
+
+spec fn is_purpose_of_locking(hotel: Hotel, room: Str, neighbor: Str, purpose: Purpose) -> Bool {
+  if not hotel.is_passable(room, neighbor) { return purpose == :routine }
+  if hotel.is_occupied(room) or hotel.is_occupied(neighbor) { return purpose == :urgent }
+  (near, far) = (hotel.holder(room), hotel.holder(neighbor))
+  (purpose.names(near) or purpose.names(far))
+    and (if near is some(holder) { purpose.is_in_time_for(holder.party, holder.arrives_at) })
+    and (if far is some(holder) { purpose.is_in_time_for(holder.party, holder.arrives_at) })
+}
+
 // A door that leads out of a party's rooms is locked on both sides.
 fn locking_jobs(hotel: Hotel) -> List<Job> {
+  claim every job in result { job.is_due(hotel) }
+  claim every job: Job {
+    if job.action == :lock and job.is_due(hotel) { result.has(job) }
+  }
+
   var jobs = List<Job>()
   for number, room in hotel.rooms {
+    invariant every job: Job {
+      if job.action == :lock and job.is_due(hotel) and not _rest.has(job.room) { jobs.has(job) }
+    }
+
+    spec earlier = jobs
     for door_to, position in room.doors {
+      invariant every job in earlier { jobs.has(job) }
+      invariant every job: Job {
+        if job.action == :lock and job.is_due(hotel) and job.room == number {
+          jobs.has(job) or (job.door_to is some(neighbor) and _rest.has(neighbor))
+        }
+      }
+
       if position == :locked or hotel.party(number) == hotel.party(door_to) { continue }
       purpose = purpose_of_locking(hotel, number, door_to)
       jobs.push(Job {
@@ -95,6 +174,10 @@ fn locking_jobs(hotel: Hotel) -> List<Job> {
 }
 
 fn purpose_of_locking(hotel: Hotel, room: Str, neighbor: Str) -> Purpose {
+  claim if hotel.party(room) != hotel.party(neighbor) {
+    is_purpose_of_locking(hotel, room, neighbor, result)
+  }
+
   if not hotel.is_passable(room, neighbor) { return :routine }
   holders = [room, neighbor].filter_map(number => hotel.holder(number))
   if holders.any(holder => holder.is_checked_in) { return :urgent }
@@ -103,19 +186,44 @@ fn purpose_of_locking(hotel: Hotel, room: Str, neighbor: Str) -> Purpose {
 
 // ## Opening
 
+spec fn needs_opening(hotel: Hotel, room: Text, neighbor: Text, purpose: Purpose) -> Bool {
+  party = hotel.party(room) else return false
+  hotel.side(room, neighbor) == :locked
+    and hotel.party(neighbor) == party
+    and not hotel.is_occupied(room)
+    and is_shut_off(hotel, party)
+    and not spaces.are_joined(hotel, room, neighbor)
+    and purpose.names(hotel.holder(room))
+}
+
 // A party's doors aren't opened while any open door leads out of its rooms, since there may be a
 // stranger's room at the end of that. Listing the lock first wouldn't be enough, as it may be
 // another housekeeper's job.
 fn opening_jobs(hotel: Hotel) -> List<Job> {
-  claim every job in result { job.is_safe(hotel) }
+  claim every job in result { job.is_due(hotel) }
+  claim every job: Job {
+    if job.action == :open and job.is_due(hotel) { result.has(job) }
+  }
 
   exposed = exposed_parties(hotel)
   space_of = spaces.index_by_room(hotel)
   var jobs = List<Job>()
   for number, room in hotel.rooms {
+    invariant every job: Job {
+      if job.action == :open and job.is_due(hotel) and not _rest.has(job.room) { jobs.has(job) }
+    }
+
     holder = room.holder else continue
     if holder.is_checked_in or exposed.has(holder.party) { continue }
+    spec earlier = jobs
     for door_to, position in room.doors {
+      invariant every job in earlier { jobs.has(job) }
+      invariant every job: Job {
+        if job.action == :open and job.is_due(hotel) and job.room == number {
+          jobs.has(job) or (job.door_to is some(neighbor) and _rest.has(neighbor))
+        }
+      }
+
       if position == :open or hotel.party(door_to) != holder.party { continue }
       if space_of.get(number) == space_of.get(door_to) { continue }
       purpose = arrival_of(holder)
@@ -134,7 +242,7 @@ fn opening_jobs(hotel: Hotel) -> List<Job> {
 
 // Returns the parties that have an open door to a room that isn't theirs.
 fn exposed_parties(hotel: Hotel) -> Set<Int> {
-  claim every party: Int { result.has(party) or is_shut_off(hotel, party) }
+  claim every party: Int { result.has(party) == not is_shut_off(hotel, party) }
 
   Set.of(hotel.rooms.keys().filter_map(room => {
     party = try hotel.party(room)

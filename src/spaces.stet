@@ -200,10 +200,33 @@ pub spec fn is_space(hotel: Hotel, rooms: [Text]) -> Bool {
   is_group(hotel, rooms, (room, neighbor) => hotel.is_passable(room, neighbor))
 }
 
+// A guest could walk from one room to the other.
+pub spec fn are_joined(hotel: Hotel, one: Text, other: Text) -> Bool {
+  are_linked(hotel, one, other, (room, neighbor) => hotel.is_passable(room, neighbor))
+}
+
 // Returns the position of each room's space in `spaces_of`.
 pub fn index_by_room(hotel: Hotel) -> Map<Text, Int> {
+  claim every one: Text, other: Text {
+    if hotel.rooms.has(one) and hotel.rooms.has(other) {
+      (result.get(one) == result.get(other)) == are_joined(hotel, one, other)
+    }
+  }
+
+  spaces = spaces_of(hotel)
+  indexes = positions_in(spaces)
+  prove every room, _ in hotel.rooms { indexes.has(room) }
+  indexes
+}
+
+fn positions_in(spaces: [List<Text>]) -> Map<Text, Int> {
+  claim every room, index in result { 0 <= index < spaces.size and spaces[index].has(room) }
+  claim every space in spaces {
+    every room in space { result.has(room) }
+  }
+
   var indexes = Map<Text, Int>()
-  for index, space in spaces_of(hotel) {
+  for index, space in spaces {
     for room in space { indexes[room] = index }
   }
 
