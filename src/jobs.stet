@@ -31,6 +31,17 @@ pub fn plan(hotel: Hotel) -> List<Job> {
   jobs
 }
 
+// Returns the jobs that are done in one housekeeper's rooms.
+pub fn plan_for(hotel: Hotel, housekeeper: Int) -> List<Job> {
+  claim every job: Job {
+    result.has(job) == (job.is_due(hotel) and job.housekeeper == housekeeper)
+  }
+
+  claim is_in_order(result)
+
+  plan(hotel).filter(job => job.housekeeper == housekeeper)
+}
+
 spec fn Job.is_due(self, hotel: Hotel) -> Bool {
   room = hotel.rooms.get(@room) else return false
   @housekeeper == room.housekeeper and match (@action, @door_to) {
@@ -43,15 +54,19 @@ spec fn Job.is_due(self, hotel: Hotel) -> Bool {
 
 spec fn is_in_order(jobs: [Job]) -> Bool {
   every later in 0..jobs.size {
-    every earlier in 0..later { may_precede(jobs[earlier].purpose, jobs[later].purpose) }
+    every earlier in 0..later { may_precede(jobs[earlier], jobs[later]) }
   }
 }
 
-spec fn may_precede(earlier: Purpose, later: Purpose) -> Bool {
-  match (earlier, later) {
-    (:urgent, _) | (_, :routine) => true
-    (:arrival(first), :arrival(second)) => first.arrives_at <= second.arrives_at
-    else => false
+spec fn may_precede(earlier: Job, later: Job) -> Bool {
+  if earlier.purpose == later.purpose {
+    return (earlier.action, later.action) is (:lock, _) | (:clean, :clean) | (_, :open)
+  }
+
+  match later.purpose {
+    :urgent => false
+    :arrival(arrival) => earlier.purpose.is_in_time_for(arrival.party, arrival.arrives_at)
+    :routine => true
   }
 }
 

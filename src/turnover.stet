@@ -21,12 +21,22 @@ pub fn add_routes(edit router: http.Router<Text>) {
 data JobList is Json { jobs: List<Job> }
 
 fn list_jobs(_: SignedIn<Text>, edit tx: Tx) -> JobList {
+  claim if succeeds {
+    any snapshot.whole(_) returned hotel { result.jobs == jobs.plan(hotel) }
+  }
+
   JobList { jobs: jobs.plan(snapshot.whole(edit tx)) }
 }
 
 fn list_own_jobs(caller: SignedIn<Text>, edit tx: Tx) -> JobList {
+  claim if succeeds {
+    any snapshot.whole(_) returned hotel {
+      caller.id.to_int() is some(own) and result.jobs == jobs.plan_for(hotel, own)
+    }
+  }
+
   id = caller.id.to_int() else panic("a caller's id is their account's")
-  JobList { jobs: jobs.plan(snapshot.whole(edit tx)).filter(job => job.housekeeper == id) }
+  JobList { jobs: jobs.plan_for(snapshot.whole(edit tx), id) }
 }
 
 type Status = held_up | released | checked_in
