@@ -3,6 +3,9 @@
 import json { Json }
 import ./hotel { Holder, Hotel, Room }
 import ./spaces
+import ./suite { Suite }
+
+part proofs/jobs
 
 // One arrival's jobs are listed in this order.
 pub type Action = lock | clean | open
@@ -283,46 +286,5 @@ spec fn Job.is_safe(self, hotel: Hotel) -> Bool {
       and is_shut_off(hotel, party)
   } else {
     true
-  }
-}
-
-// ## No job joins two parties
-
-// Housekeepers work at their own pace, so `after` is the hotel once any of the listed jobs are
-// done. If a guest can then walk from one party's room to another's, they already could.
-pub proof fn no_job_joins_two_parties(before: Hotel, jobs: List<Job>, after: Hotel, walk: [Text]) {
-  require jobs == plan(before), opens_only_as_told(before, jobs, after)
-  require walk.size > 0, before.party(walk[0]) != before.party(walk[walk.size - 1])
-  require can_walk(after, walk)
-  claim can_walk(before, walk)
-
-  new_walks_stay_in_one_suite(before, jobs, after, walk)
-}
-
-spec fn opens_only_as_told(before: Hotel, jobs: [Job], after: Hotel) -> Bool {
-  every room: Text, neighbor: Text {
-    if after.side(room, neighbor) == :open and before.side(room, neighbor) != :open {
-      any job in jobs {
-        job.action == :open and job.room == room and job.door_to == neighbor
-      }
-    }
-  }
-}
-
-spec fn can_walk(hotel: Hotel, walk: [Text]) -> Bool {
-  every i in 1..walk.size { hotel.is_passable(walk[i - 1], walk[i]) }
-}
-
-proof fn new_walks_stay_in_one_suite(before: Hotel, jobs: [Job], after: Hotel, walk: [Text]) {
-  require every job in jobs { job.is_safe(before) }
-  require opens_only_as_told(before, jobs, after), walk.size > 0, can_walk(after, walk)
-  claim if before.party(walk[walk.size - 1]) is some(party) and is_shut_off(before, party) {
-    before.party(walk[0]) == party
-  } else {
-    can_walk(before, walk)
-  }
-
-  if walk.size > 1 {
-    new_walks_stay_in_one_suite(before, jobs, after, walk[..walk.size - 1])
   }
 }

@@ -86,7 +86,7 @@ spec fn Suite.names_ways_out_of(self, hotel: Hotel, room: Text, holdups: [Holdup
   }
 }
 
-spec fn Suite.is_own_and_clean(self, hotel: Hotel) -> Bool {
+pub spec fn Suite.is_own_and_clean(self, hotel: Hotel) -> Bool {
   every number in @rooms {
     hotel.rooms.get(number) is some(room) and room.is_clean and room.holder?.party == @party
   }
@@ -112,7 +112,7 @@ fn Suite.room_holdups(self, hotel: Hotel) -> List<Holdup> {
   holdups
 }
 
-spec fn Suite.is_shut_off(self, hotel: Hotel) -> Bool {
+pub spec fn Suite.is_shut_off(self, hotel: Hotel) -> Bool {
   every room in @rooms {
     every neighbor: Text {
       if hotel.is_passable(room, neighbor) { @rooms.has(neighbor) }
@@ -134,11 +134,11 @@ fn Suite.door_holdups(self, hotel: Hotel) -> List<Holdup> {
   holdups
 }
 
-fn Suite.is_way_within(self, hotel: Hotel, from: Str, to: Str) -> Bool {
+pub fn Suite.is_way_within(self, hotel: Hotel, from: Str, to: Str) -> Bool {
   @rooms.has(from) and @rooms.has(to) and hotel.is_passable(from, to)
 }
 
-spec fn Suite.is_one_space(self, hotel: Hotel) -> Bool {
+pub spec fn Suite.is_one_space(self, hotel: Hotel) -> Bool {
   spaces.are_all_linked(hotel, @rooms.keys(), (from, to) => @is_way_within(hotel, from, to))
 }
 
@@ -172,5 +172,11 @@ fn Suite.parts(self, hotel: Hotel) -> List<List<Text>> {
 
 // Returns true if opening the doors among `rooms` would join them all.
 pub fn can_be_joined(hotel: Hotel, rooms: Set<Text>) -> Bool {
-  spaces.are_connected(hotel, rooms, (_, to) => rooms.has(to))
+  claim if hotel.has_two_sided_doors() { result == are_connecting(hotel, rooms) }
+
+  spaces.are_connected(hotel, rooms, (from, to) => rooms.has(from) and rooms.has(to))
+}
+
+pub spec fn are_connecting(hotel: Hotel, rooms: Set<Text>) -> Bool {
+  spaces.are_all_linked(hotel, rooms.keys(), (from, to) => rooms.has(from) and rooms.has(to))
 }
