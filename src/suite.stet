@@ -55,7 +55,7 @@ spec fn Suite.waits_for(self, hotel: Hotel, taken: TakenRoom) -> Bool {
   @rooms.has(taken.room) and hotel.party(taken.room) == taken.party and taken.party != @party
 }
 
-spec fn Suite.is_way_out(self, hotel: Hotel, room: Str, neighbor: Str) -> Bool {
+pub spec fn Suite.is_way_out(self, hotel: Hotel, room: Str, neighbor: Str) -> Bool {
   @rooms.has(room) and not @rooms.has(neighbor) and hotel.is_passable(room, neighbor)
 }
 

@@ -42,6 +42,79 @@ proof fn new_walks_stay_in_one_suite(before: Hotel, jobs: [Job], after: Hotel, w
   }
 }
 
+// A guest, or a job from an old list, may still open a door between two parties. The next list has
+// both of its sides locked, ahead of any routine work.
+pub proof fn a_door_between_parties_is_locked_again(hotel: Hotel, room: Text, neighbor: Text) {
+  require hotel.is_passable(room, neighbor), hotel.party(room) != hotel.party(neighbor)
+  claim any job in plan(hotel) {
+    job.action == :lock
+      and job.room == room
+      and job.door_to == neighbor
+      and job.purpose != :routine
+      and (job.purpose == :urgent) == (hotel.is_occupied(room) or hotel.is_occupied(neighbor))
+  }
+
+  when_to_lock(hotel, plan(hotel), room, neighbor)
+}
+
+// ## Earlier arrivals come first
+
+// If a suite is waiting for a job, then all the jobs up to that one are urgent, or are for arrivals
+// that are no later. That goes for any party with a booking, even one whose turn hasn't come.
+pub proof fn no_arrival_waits_behind_a_later_one(
+  hotel: Hotel,
+  jobs: List<Job>,
+  booked: Suite,
+  arrives_at: Moment,
+  index: Int,
+) {
+  require jobs == plan(hotel), is_in_line(hotel, booked, arrives_at)
+  require 0 <= index < jobs.size, jobs[index].helps(hotel, booked)
+  claim every earlier in 0..=index {
+    jobs[earlier].purpose.is_in_time_for(booked.party, arrives_at)
+  }
+
+  prove jobs[index].is_due(hotel)
+  prove jobs[index].purpose.is_in_time_for(booked.party, arrives_at)
+}
+
+// Each of the party's rooms is held by itself, by guests, or by a party that's due before it.
+spec fn is_in_line(hotel: Hotel, booked: Suite, arrives_at: Moment) -> Bool {
+  every room in booked.rooms {
+    hotel.holder(room) is some(holder)
+      and (holder.is_checked_in
+        or holder.arrives_at < arrives_at
+        or (holder.arrives_at == arrives_at and holder.party <= booked.party))
+  }
+}
+
+spec fn Job.helps(self, hotel: Hotel, booked: Suite) -> Bool {
+  neighbor = @door_to else return booked.rooms.has(@room)
+  if @action == :open {
+    return booked.rooms.has(@room) and booked.rooms.has(neighbor)
+  }
+
+  booked.is_way_out(hotel, @room, neighbor) or booked.is_way_out(hotel, neighbor, @room)
+}
+
+// A job never gets its place from a party that has nothing to wait for.
+pub proof fn no_job_names_a_ready_suite(hotel: Hotel, booked: Suite) {
+  require has_its_turn(hotel, booked), booked.is_ready(hotel)
+  claim every job in plan(hotel) {
+    not (job.purpose is :arrival(arrival) and arrival.party == booked.party)
+  }
+
+  prove every area: List<Text> {
+    if spaces.is_sealed(hotel, area, (from, to) => hotel.is_passable(from, to)) {
+      spaces.is_sealed(hotel, area, (from, to) => booked.is_way_within(hotel, from, to))
+    }
+  }
+
+  prove every one in booked.rooms {
+    every other in booked.rooms { spaces.are_joined(hotel, one, other) }
+  }
+}
+
 // ## Doing the jobs releases the suite
 
 // However the rooms and doors were left, two lists of jobs release a suite whose turn has come.
