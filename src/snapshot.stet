@@ -7,7 +7,7 @@ import ./rooms { RoomRow }
 
 pub fn whole(edit tx: Tx) -> Hotel { load(edit tx, access.rooms()) }
 
-// Returns these rooms and their neighbors, which is all that the rules for one suite look at.
+// Returns these rooms and their neighbors. See `suite.the_neighbors_are_enough`.
 pub fn around(edit tx: Tx, numbers: Set<Text>) -> Hotel {
   neighbors = tx.all<Text>("select neighbor from {access.sides()} where room = any({numbers})")
   load(edit tx, access.rooms().where("number = any({numbers.keys() + neighbors})"))

@@ -3,6 +3,8 @@ import json { Json }
 import ./hotel { Hotel }
 import ./spaces
 
+part proofs/suite
+
 pub data Suite { party: Int, rooms: Set<Text> }
 
 pub type Holdup =

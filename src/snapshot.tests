@@ -1,0 +1,42 @@
+import keys { KeyChecks }
+import server/scenarios
+import server/test_db
+import ./scene { add_corridor, admin, arrive, clean, connect, enter, set_side, with_server }
+
+with scenarios
+with Keys, KeyChecks = scene.fake_keys()
+
+// This is what `suite.the_neighbors_are_enough` requires.
+test "any set of rooms is loaded with its neighbors, just as they are in the whole hotel" {
+  with_server(() => {
+    add_corridor(6, :open)
+    expect connect("2", "4", :locked).status() == 204
+    for neighbor in ["4", "6"] {
+      expect set_side(admin(), "5", neighbor, :locked).status() == 204
+    }
+
+    for room in ["2", "6"] { expect clean(admin(), room).status() == 204 }
+    expect arrive(enter(admin(), "Okafor", ["6"]).int_at("id")).status() == 204
+    expect enter(admin(), "Silva", ["4", "5", "6"], hour: 14).status() == 201
+    expect enter(admin(), "Tanaka", ["2", "4"], hour: 13).status() == 201
+
+    with db.Pool = db.new_pool(), db.Db = test_db.of_scene() {
+      hotel = db.snapshot(tx => whole(edit tx))
+      numbers = hotel.rooms.keys()
+      expect numbers.map(room => hotel.party(room)) == [none, 3, none, 3, 2, 1]
+
+      for choice in 0..1 << numbers.size {
+        var asked = Set<Text>()
+        for index, room in numbers {
+          if ((choice >> index) & 1) == 1 { asked.put(room) }
+        }
+
+        var wanted = copy hotel
+        wanted.rooms.retain(
+          (number, _) => asked.any(room => room == number or hotel.has_door(room, number))
+        )
+        expect db.snapshot(tx => around(edit tx, asked)) == wanted
+      }
+    }
+  })
+}
