@@ -16,6 +16,9 @@ import ./doors
 import ./parties
 import ./turnover
 
+// So a new route can't move guests in without check_in's claims.
+claim never uses parties.move_in except [parties.check_in]
+
 fn add_routes(edit router: http.Router<Text>) {
   accounts.add_routes(edit router)
   rooms.add_routes(edit router)

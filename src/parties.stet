@@ -114,8 +114,20 @@ fn cancel(desk: Desk, edit tx: Tx, id: Int) {
 }
 
 fn check_in(desk: Desk, edit tx: Tx, id: Int) {
+  // The suite is the party's saved rooms, and it's ready in the hotel that was loaded for them.
   claim before move_in(_, _, entered) {
-    any Suite.holdups(checked, _) returned holdups { checked == entered and holdups.is_empty() }
+    entered.party == id
+      and (last find_stay(id: id) returned stay
+        and not stay.is_checked_in
+        and entered.rooms == stay.rooms)
+      and (last snapshot.around(_, asked) returned hotel
+        and asked == entered.rooms
+        and entered.is_ready(hotel))
+  }
+
+  // A party whose suite is ready isn't turned away.
+  claim after snapshot.around(_, rooms) returned hotel {
+    if (Suite { party: id, rooms }).is_ready(hotel) { move_in called }
   }
 
   stay = find_stay(edit tx, id)

@@ -24,14 +24,7 @@ pub data Parts { parts: List<List<Text>> }
 // Returns everything that holds up the suite. It's released when there's nothing.
 pub fn Suite.holdups(self, hotel: Hotel) -> List<Holdup> {
   claim result.is_empty() == @is_ready(hotel)
-
-  // Each holdup is true of the room, the door or the party that it names.
-  claim every holdup in result { @is_held_up_by(hotel, holdup) }
-
-  // None is left out.
-  claim every room in @rooms { @names_state_of(hotel, room, result) }
-  claim every room in @rooms { @names_ways_out_of(hotel, room, result) }
-  claim @is_one_space(hotel) or any holdup in result { holdup is :not_joined(_) }
+  claim @is_explained_by(hotel, result)
 
   var holdups = @room_holdups(hotel) + @door_holdups(hotel)
   if not @is_joined(hotel) { holdups.push(:not_joined(Parts { parts: @parts(hotel) })) }
@@ -41,6 +34,14 @@ pub fn Suite.holdups(self, hotel: Hotel) -> List<Holdup> {
 // The spec's rule for releasing a suite.
 pub spec fn Suite.is_ready(self, hotel: Hotel) -> Bool {
   @is_own_and_clean(hotel) and @is_shut_off(hotel) and @is_one_space(hotel)
+}
+
+// Each holdup is true of the room, the door or the party that it names, and none is left out.
+pub spec fn Suite.is_explained_by(self, hotel: Hotel, holdups: [Holdup]) -> Bool {
+  (every holdup in holdups { @is_held_up_by(hotel, holdup) })
+    and (every room in @rooms { @names_state_of(hotel, room, holdups) })
+    and (every room in @rooms { @names_ways_out_of(hotel, room, holdups) })
+    and (@is_one_space(hotel) or any holdup in holdups { holdup is :not_joined(_) })
 }
 
 spec fn Suite.is_held_up_by(self, hotel: Hotel, holdup: Holdup) -> Bool {

@@ -49,10 +49,20 @@ data Report is Json {
   holdups: List<Holdup>,
 }
 
+spec fn Report.describes(self, stay: Stay, hotel: Hotel) -> Bool {
+  booked = Suite { party: stay.id, rooms: stay.rooms }
+  @party == stay.id and @rooms == stay.rooms and @arrives_at == stay.arrives_at and match @status {
+    :checked_in => stay.is_checked_in and @holdups.is_empty()
+    :released => not stay.is_checked_in and booked.is_ready(hotel) and @holdups.is_empty()
+    :held_up => not stay.is_checked_in
+      and not booked.is_ready(hotel)
+      and not @holdups.is_empty()
+      and booked.is_explained_by(hotel, @holdups)
+  }
+}
+
 fn report_on(stay: Stay, hotel: Hotel) -> Report {
-  claim (result.status == :released)
-    == (not stay.is_checked_in
-      and Suite { party: stay.id, rooms: stay.rooms }.holdups(hotel).is_empty())
+  claim result.describes(stay, hotel)
 
   Stay { id: party, arrives_at, rooms, is_checked_in } = stay
   if is_checked_in {
@@ -65,12 +75,28 @@ fn report_on(stay: Stay, hotel: Hotel) -> Report {
 }
 
 fn list_suites(_: SignedIn<Text>, edit tx: Tx, paging: owned.Wanted<100>) -> Page<Report> {
+  claim if succeeds {
+    last Tx.page<Stay> returned stays
+      and last snapshot.around(_, asked) returned loaded
+      and result.items.size == stays.items.size
+      and every index, stay in stays.items {
+        asked.has_all(stay.rooms) and result.items[index].describes(stay, loaded)
+      }
+  }
+
   page = tx.page<Stay>(access.stays(), "arrives_at, id", paging.page())
   hotel = snapshot.around(edit tx, Set.of(page.items.flat_map(stay => stay.rooms.keys())))
   Page { items: page.items.map(stay => report_on(stay, hotel)), next: page.next }
 }
 
 fn show_suite(_: SignedIn<Text>, edit tx: Tx, party: Int) -> Report {
+  claim if succeeds {
+    last Tx.find<Stay> returned some(saved)
+      and last snapshot.around(_, asked) returned hotel
+      and asked == saved.rooms
+      and result.describes(saved, hotel)
+  }
+
   stay = error.found(tx.find<Stay>(access.stays(), party))
   report_on(stay, snapshot.around(edit tx, stay.rooms))
 }
