@@ -1,0 +1,160 @@
+// A slow, plain model of what the service should say, written from SPEC.md and NOTES.md. It calls
+// none of the program's code.
+import json
+
+pub data Guests { id: Int, rooms: Set<Text>, hour: Int, is_in: Bool = false }
+
+pub data Model {
+  housekeepers: Map<Text, Int?> = Map(),  // This has every room.
+  clean_rooms: Set<Text> = Set(),
+  open_sides: Map<(Text, Text), Bool> = Map(),  // This has both sides of every door.
+  parties: List<Guests> = [],
+}
+
+pub fn Model.rooms(self) -> List<Text> { @housekeepers.keys().sorted() }
+
+pub fn Model.has_door(self, room: Text, neighbor: Text) -> Bool {
+  @open_sides.has((room, neighbor))
+}
+
+fn Model.is_open(self, room: Text, neighbor: Text) -> Bool {
+  @open_sides.get((room, neighbor)) == true and @open_sides.get((neighbor, room)) == true
+}
+
+// Splits the rooms into sorted parts, by merging the parts on both sides of each link.
+fn split(rooms: [Text], is_link: fn(Text, Text) -> Bool) -> List<List<Text>> {
+  var parts = List<List<Text>>()
+  for room in rooms {
+    var merged: List<Text> = [room]
+    for part in parts {
+      if part.any(other => is_link(room, other)) { merged.extend(part) }
+    }
+
+    parts.retain(part => not merged.has(part[0]))
+    parts.push(merged.sorted())
+  }
+
+  parts.sorted()
+}
+
+pub fn Model.spaces_among(self, rooms: [Text]) -> List<List<Text>> {
+  split(rooms, (room, neighbor) => @is_open(room, neighbor))
+}
+
+pub fn Model.is_suite(self, rooms: Set<Text>) -> Bool {
+  rooms.all(room => @housekeepers.has(room))
+    and split(rooms.keys(), (room, neighbor) => @has_door(room, neighbor)).size == 1
+}
+
+pub fn Model.by_arrival(self) -> List<Guests> {
+  @parties.sorted_by(party => (party.hour, party.id))
+}
+
+fn Model.holder(self, room: Text) -> Guests? {
+  line = @by_arrival().filter(party => party.rooms.has(room))
+  line.first_where(party => party.is_in) else line.first()
+}
+
+fn Model.is_occupied(self, room: Text) -> Bool { @holder(room)?.is_in == true }
+
+// Returns each holdup as JSON.
+pub fn Model.holdups(self, party: Guests) -> List<Text> {
+  var holdups = List<Text>()
+  if party.is_in { return holdups }
+  for room in party.rooms {
+    if @holder(room) is some(holder) and holder.id != party.id {
+      reason = if holder.is_in { "occupied" } else { "reserved" }
+      holdups.push(
+        json.object().put("reason", reason).put("room", room).put("party", holder.id).finish()
+      )
+    }
+
+    if not @clean_rooms.has(room) {
+      holdups.push(json.object().put("reason", "dirty").put("room", room).finish())
+    }
+
+    for neighbor in @rooms() {
+      if party.rooms.has(neighbor) or not @is_open(room, neighbor) { continue }
+      holdups.push(
+        json.object()
+          .put("reason", "open_door")
+          .put("room", room)
+          .put("leads_to", neighbor)
+          .finish()
+      )
+    }
+  }
+
+  parts = @spaces_among(party.rooms.keys())
+  if parts.size > 1 {
+    holdups.push(json.object().put("reason", "not_joined").put("parts", parts).finish())
+  }
+
+  holdups
+}
+
+pub fn Model.status(self, party: Guests) -> Text {
+  if party.is_in { return "checked_in" }
+  if @holdups(party).is_empty() { "released" } else { "held_up" }
+}
+
+// ## Jobs
+
+// The cases of these two are in the order that they're listed in.
+pub type Kind = urgent | arrival | routine
+pub type Action = lock | clean | open
+
+pub data Purpose { kind: Kind, arrives_at: Text = "", party: Int = 0 }
+pub data Job { action: Action, room: Text, door_to: Text?, housekeeper: Int?, purpose: Purpose }
+pub Job is json.Json
+
+pub fn Job.place(self) -> (Int, Text, Int, Int) {
+  (Int(@purpose.kind), @purpose.arrives_at, @purpose.party, Int(@action))
+}
+
+// This looks through all of the bookings, where the program only looks at each room's holder.
+fn Model.first_to_wait(self, is_waiting: fn(Set<Text>) -> Bool) -> Purpose {
+  line = @by_arrival()
+  party = line.first_where(guests => is_waiting(guests.rooms))
+    else return Purpose { kind: :routine }
+  Purpose { kind: :arrival, arrives_at: "2027-03-01T{party.hour}:00:00.000Z", party: party.id }
+}
+
+fn Model.is_exposed(self, id: Int) -> Bool {
+  @open_sides.keys().any(((room, neighbor)) => {
+    @is_open(room, neighbor) and @holder(room)?.id == id and @holder(neighbor)?.id != id
+  })
+}
+
+fn Model.door_job(self, room: Text, neighbor: Text) -> (Action, Purpose)? {
+  is_side_open = try @open_sides.get((room, neighbor))
+  if @holder(room) == @holder(neighbor) {
+    party = try @holder(room)
+    if is_side_open or party.is_in or @is_exposed(party.id) { return none }
+    if @spaces_among(@rooms()).any(space => space.has(room) and space.has(neighbor)) { return none }
+    return (:open, @first_to_wait(rooms => rooms.has(room) and rooms.has(neighbor)))
+  }
+
+  if not is_side_open { return none }
+  if not @is_open(room, neighbor) { return (:lock, Purpose { kind: :routine }) }
+  if @is_occupied(room) or @is_occupied(neighbor) { return (:lock, Purpose { kind: :urgent }) }
+  (:lock, @first_to_wait(rooms => rooms.has(room) != rooms.has(neighbor)))
+}
+
+// Returns the jobs in no particular order.
+pub fn Model.jobs(self) -> List<Job> {
+  var jobs = List<Job>()
+  for room, housekeeper in @housekeepers {
+    if not @clean_rooms.has(room) and not @is_occupied(room) {
+      purpose = @first_to_wait(rooms => rooms.has(room))
+      jobs.push(Job { action: :clean, room, door_to: none, housekeeper, purpose })
+    }
+
+    for door_to in @rooms() {
+      (action, purpose) = @door_job(room, door_to) else continue
+      jobs.push(Job { action, room, door_to, housekeeper, purpose })
+    }
+  }
+
+  jobs
+}
