@@ -4,7 +4,9 @@ import keys { KeyChecks }
 import random { Rng }
 import server/scenarios { TestClient, kill, start }
 import ./model { Guests, Job, Model }
-import ./scene { add_room, admin, arrive, connect, depart, entry, hire, set_side, with_server }
+import ./scene {
+  add_room, admin, arrive, connect, depart, entry, hire, jobs_at, set_side, with_server,
+}
 
 with scenarios
 with Keys, KeyChecks = scene.fake_keys()
@@ -131,10 +133,6 @@ fn Model.turn_over(edit self) {
 }
 
 // ## Comparing
-
-fn jobs_at(client: TestClient, path: Str) -> List<Job> {
-  json.decode<List<Job>>(client.get(path).json_at("jobs"))
-}
 
 fn expect_jobs(listed: [Job], wanted: [Job]) {
   expect listed.map(job => json.encode(job)).sorted()

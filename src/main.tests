@@ -2,7 +2,9 @@
 import keys { KeyChecks }
 import tasks
 import server/scenarios
-import ./scene { add_corridor, admin, arrive, clean, enter, entry, set_side, with_server }
+import ./scene {
+  add_corridor, admin, arrive, clean, depart, door_jobs, enter, entry, set_side, with_server,
+}
 
 with scenarios
 with Keys, KeyChecks = scene.fake_keys()
@@ -56,5 +58,79 @@ test "housekeepers who report at once all count" {
 
     expect statuses == [(204, 204), (204, 204)]
     expect admin().get("/suites/{id}").text_at("status") == "released"
+  })
+}
+
+test "when a booking races the removal of a door between its rooms, just one of them succeeds" {
+  set_time_limit(120s)
+  is_rebooking = each(false, true)
+  with_server(() => {
+    add_corridor(2, :locked)
+    if is_rebooking { expect enter(admin(), "Okafor", ["1"]).int_at("id") == 1 }
+    body = entry("Okafor", ["1", "2"])
+    (booked, removed) = simulate(
+      only: [],
+      () => tasks.all(
+        () => if is_rebooking {
+          admin().put("/parties/1", body)
+        } else {
+          admin().post("/parties", body)
+        },
+        () => admin().delete("/rooms/2/doors/1"),
+      ),
+    )
+
+    has_door = admin().get("/rooms/1/doors").int_at("doors.size") == 1
+    expect admin().get("/parties").contains(`["1","2"]`) == has_door
+    if has_door {
+      expect booked.status() == if is_rebooking { 204 } else { 201 }
+      expect removed.text_at("code") == "door_in_suite"
+    } else {
+      expect booked.text_at("code") == "not_connected" and removed.status() == 204
+    }
+  })
+}
+
+test "a door that opens during a check-in either stops it, or gets urgent jobs to lock it" {
+  set_time_limit(120s)
+  with_server(() => {
+    add_corridor(2, :open)
+    _ = set_side(admin(), "2", "1", :locked)
+    _ = clean(admin(), "1")
+    id = enter(admin(), "Okafor", ["1"]).int_at("id")
+    (checked_in, reported) = simulate(
+      only: [],
+      () => tasks.all(() => arrive(id), () => set_side(admin(), "2", "1", :open)),
+    )
+
+    expect reported.status() == 204
+    suite = admin().get("/suites/{id}")
+    if suite.text_at("status") == "checked_in" {
+      expect checked_in.status() == 204
+      expect door_jobs() == ["urgent lock 1>2", "urgent lock 2>1"]
+    } else {
+      expect checked_in.text_at("code") == "not_released"
+      expect suite.json_at("holdups") == `[{"reason":"open_door","room":"1","leads_to":"2"}]`
+      expect door_jobs() == ["arrival lock 1>2", "arrival lock 2>1"]
+    }
+  })
+}
+
+// The room is clean until the check-out and free after it, so a check-in could only succeed by
+// reading those at different moments.
+test "a check-in that races the last guests' check-out never gets their room" {
+  set_time_limit(120s)
+  with_server(() => {
+    add_corridor(1, :locked)
+    _ = clean(admin(), "1")
+    leaving = enter(admin(), "Okafor", ["1"]).int_at("id")
+    expect arrive(leaving).status() == 204
+    _ = clean(admin(), "1")
+    next = enter(admin(), "Silva", ["1"]).int_at("id")
+    statuses = simulate(
+      only: [],
+      () => tasks.all(() => arrive(next).status(), () => depart(leaving).status()),
+    )
+    expect statuses == (409, 204)
   })
 }

@@ -8,6 +8,7 @@ import ./access { Role }
 import ./database
 import ./hotel { Position }
 import ./main
+import ./model { Job }
 
 const admin_token: Str = "the admin's token for tests"
 
@@ -69,3 +70,14 @@ pub fn enter(client: TestClient, name: Str, rooms: [Str], hour: Int = 15) -> Rep
 
 pub fn arrive(party: Int) -> Reply { admin().post("/parties/{party}/check-in", "") }
 pub fn depart(party: Int) -> Reply { admin().post("/parties/{party}/check-out", "") }
+
+pub fn jobs_at(client: TestClient, path: Str) -> List<Job> {
+  json.decode<List<Job>>(client.get(path).json_at("jobs"))
+}
+
+// Returns the door jobs in words. "urgent lock 1>2" locks room 1's side of its door to room 2.
+pub fn door_jobs() -> List<Text> {
+  jobs_at(admin(), "/jobs").filter_map(job => {
+    "{job.purpose.kind.name} {job.action.name} {job.room}>{try job.door_to}"
+  })
+}
