@@ -1,6 +1,9 @@
 import keys { KeyChecks }
 import server/scenarios
-import ./scene { add_corridor, add_room, admin, clean, enter, hire, set_side, with_server }
+import ./scene {
+  add_corridor, add_room, admin, arrive, clean, door_jobs, enter, entry, hire, set_side,
+  with_server,
+}
 
 with scenarios
 with Keys, KeyChecks = scene.fake_keys()
@@ -60,5 +63,39 @@ test "a room goes to the earliest arrival, and in a tie to the party that was en
       expect suites.text_at("items.{later}.holdups.0.reason") == "reserved"
       expect suites.int_at("items.{later}.holdups.0.party") == ids[1]
     }
+  })
+}
+
+// Nothing recalls a list that has been fetched, so this is what the service does afterward.
+test "an old job that joins the halves of a split party gets the door locked again" {
+  guests_inside = each(0..=2)
+  with_server(() => {
+    add_corridor(2, :locked)
+    for room in ["1", "2"] { _ = clean(admin(), room) }
+    okafor = enter(admin(), "Okafor", ["1", "2"]).int_at("id")
+    expect door_jobs() == ["arrival open 1>2", "arrival open 2>1"]
+
+    expect admin().put("/parties/{okafor}", entry("Okafor", ["1"])).status() == 204
+    parties = [okafor, enter(admin(), "Silva", ["2"]).int_at("id")]
+    expect door_jobs() == []
+    for party in parties[..guests_inside] { expect arrive(party).status() == 204 }
+
+    // The first of the old jobs joins nothing by itself.
+    expect set_side(admin(), "1", "2", :open).status() == 204
+    expect admin().get("/spaces").json_at("spaces") == `[["1"],["2"]]`
+    expect door_jobs() == ["routine lock 1>2"]
+
+    expect set_side(admin(), "2", "1", :open).status() == 204
+    expect admin().get("/spaces").json_at("spaces") == `[["1","2"]]`
+    kind = if guests_inside > 0 { "urgent" } else { "arrival" }
+    expect door_jobs() == ["{kind} lock 1>2", "{kind} lock 2>1"]
+    for party in parties[guests_inside..] {
+      expect admin().get("/suites/{party}").text_at("holdups.0.reason") == "open_door"
+      expect arrive(party).text_at("code") == "not_released"
+    }
+
+    expect set_side(admin(), "1", "2", :locked).status() == 204
+    expect door_jobs() == ["routine lock 2>1"]
+    for party in parties[guests_inside..] { expect arrive(party).status() == 204 }
   })
 }
