@@ -1,8 +1,12 @@
 import keys { KeyChecks }
 import server/access_test { Customer }
-import server/scenarios
+import server/request_search
+import server/scenarios { anonymous }
 import server/test_db
-import ./scene { add_room, admin, clean, connect, enter, entry, hire, set_side, with_server }
+import server/two_worlds
+import ./scene {
+  add_corridor, add_room, admin, clean, connect, enter, entry, hire, set_side, with_server,
+}
 
 with scenarios
 with Keys, KeyChecks = scene.fake_keys()
@@ -24,6 +28,7 @@ fn set_up_staff(name: Str) -> Customer {
   spare = "{housekeeper_id}03"
   _ = add_room(spare)
   expect manager.delete("/rooms/{spare}").status() == 204
+  _ = add_room(spare)  // So that the test can send that request again.
 
   _ = connect(first, second, :open)
   _ = set_side(housekeeper, first, second, :locked)
@@ -55,4 +60,68 @@ fn set_up_staff(name: Str) -> Customer {
 test "each role keeps to its own work, and housekeepers never see a guest's name" {
   set_time_limit(10m)
   access_test.run(with_server, set_up_staff, [:shared("/*")], read_rows: test_db.rows)
+}
+
+test "only a manager can remove a room, and a refusal changes nothing and names no guest" {
+  with_server(() => {
+    (_, ana) = hire("ana", :housekeeper)
+    (_, dee) = hire("dee", :front_desk)
+    (_, mo) = hire("mo", :manager)
+    add_corridor(2, :open)
+    for room in ["BOOKED", "SPARE"] { _ = add_room(room) }
+    expect enter(dee, "Okafor", ["BOOKED"]).status() == 201
+
+    before = hotel_rows()
+    for room in ["1", "BOOKED", "SPARE", "UNKNOWN"] {
+      for (client, status) in [(ana, 403), (dee, 403), (anonymous(), 401)] {
+        reply = client.delete("/rooms/{room}")
+        expect reply.status() == status and not reply.contains("Okafor")
+      }
+    }
+
+    for room in ["1", "BOOKED"] { expect mo.delete("/rooms/{room}").status() == 409 }
+    expect hotel_rows() == before
+
+    expect mo.delete("/rooms/SPARE").status() == 204
+    expect hotel_rows() == before.filter(row => row[0] != "SPARE")
+  })
+}
+
+fn hotel_rows() -> List<List<Text?>> {
+  test_db.rows("select * from room order by number")
+    + test_db.rows("select * from door_side order by room, neighbor")
+    + test_db.rows("select * from party order by id")
+    + test_db.rows("select * from booking order by party, room")
+}
+
+test "nothing that a housekeeper is sent depends on a guest's name" {
+  set_time_limit(5m)
+  two_worlds.run(with_server, worlds => {
+    (ana_id, ana) = hire("ana", :housekeeper)
+    (_, dee) = hire("dee", :front_desk)
+    add_corridor(2, :open)
+    _ = add_room("1", ana_id)
+
+    // The parties tie, and the secret names sort on either side of this one.
+    _ = enter(dee, "Okafor", ["1"])
+    entered = worlds.secretly_either(
+      owner: dee,
+      outsiders: [ana, anonymous()],
+      () => enter(dee, "Abara", ["1", "2"]),
+      () => enter(dee, "Zimmermann", ["1", "2"]),
+    )
+
+    for outsider in [ana, anonymous()] {
+      for action in ["check-in", "check-out"] {
+        _ = outsider.post("/parties/{entered.int_at("id")}/{action}", "")
+      }
+    }
+  })
+}
+
+test "no request makes the server panic, or break a rule of the database" (
+  seed: request_search.Seed,
+) {
+  set_time_limit(5m)
+  request_search.run(with_server, seed, set_up_staff, requests: 150)
 }
