@@ -49,7 +49,9 @@ pub fn Hotel.party(self, room: Str) -> Int? { @holder(room)?.party }
 pub spec fn Hotel.is_occupied(self, room: Str) -> Bool { @holder(room)?.is_checked_in == true }
 pub spec fn Hotel.is_dirty(self, room: Str) -> Bool { @rooms.get(room)?.is_clean == false }
 
-// The database sees to this.
-pub spec fn Hotel.has_two_sided_doors(self) -> Bool {
-  every room: Text, neighbor: Text { @has_door(room, neighbor) == @has_door(neighbor, room) }
+// The database sees to this, for any rooms that were loaded together.
+pub spec fn Hotel.has_two_sided_doors(self, among: Set<Text>) -> Bool {
+  every room in among {
+    every neighbor in among { @has_door(room, neighbor) == @has_door(neighbor, room) }
+  }
 }

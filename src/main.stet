@@ -16,8 +16,9 @@ import ./doors
 import ./parties
 import ./turnover
 
-// So a new route can't move guests in without check_in's claims.
+// So a new route can't get around the claims on these handlers by calling their helpers.
 claim never uses parties.move_in except [parties.check_in]
+claim never uses parties.book except [parties.add_party, parties.rebook]
 
 fn add_routes(edit router: http.Router<Text>) {
   accounts.add_routes(edit router)

@@ -50,6 +50,8 @@ type RoomNumbers = List<RoomNumber> where it.size > 0, "can't be empty"
 data Entry is Json { name: Name, arrives_at: Moment, rooms: RoomNumbers }
 
 fn add_party(desk: Desk, edit tx: Tx, entry: Entry) -> Created<Added> {
+  claim before book(_, _, _, booked) { last as_suite returned checked and booked == checked }
+
   rooms = as_suite(edit tx, entry.rooms)
   added = row.required(tx.execute_one<Added>("""
     insert into {access.parties(desk)} (name, arrives_at) values ({entry.name}, {entry.arrives_at})
@@ -62,6 +64,13 @@ fn add_party(desk: Desk, edit tx: Tx, entry: Entry) -> Created<Added> {
 
 // Guests who have checked in may give rooms up. They can't add any, which would skip the release.
 fn rebook(desk: Desk, edit tx: Tx, id: Int, entry: Entry) {
+  claim before book(_, _, party, added) {
+    last find_stay(id: party) returned saved
+      and last as_suite returned checked
+      and added == checked.difference(saved.rooms)
+      and (added.is_empty() or not saved.is_checked_in)
+  }
+
   stay = find_stay(edit tx, id)
   rooms = as_suite(edit tx, entry.rooms)
   given_up = stay.rooms.difference(rooms)
@@ -81,6 +90,12 @@ fn rebook(desk: Desk, edit tx: Tx, id: Int, entry: Entry) {
 
 // Refuses rooms that could never be released together.
 fn as_suite(edit tx: Tx, numbers: RoomNumbers) -> Set<Text> {
+  claim if succeeds {
+    last snapshot.around(_, asked) returned loaded
+      and asked == result
+      and suite.can_be_joined(loaded, result)
+  }
+
   var rooms = Set<Text>()
   for number in numbers {
     error.check(rooms.add(number), "a room is listed twice", code: "repeated_room")

@@ -175,7 +175,7 @@ fn Suite.parts(self, hotel: Hotel) -> List<List<Text>> {
 
 // Returns true if opening the doors among `rooms` would join them all.
 pub fn can_be_joined(hotel: Hotel, rooms: Set<Text>) -> Bool {
-  claim if hotel.has_two_sided_doors() { result == are_connecting(hotel, rooms) }
+  claim if hotel.has_two_sided_doors(rooms) { result == are_connecting(hotel, rooms) }
 
   spaces.are_connected(hotel, rooms, (from, to) => rooms.has(from) and rooms.has(to))
 }

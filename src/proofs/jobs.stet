@@ -120,7 +120,7 @@ pub proof fn no_job_names_a_ready_suite(hotel: Hotel, booked: Suite) {
 // However the rooms and doors were left, two lists of jobs release a suite whose turn has come.
 pub proof fn two_lists_release_a_suite(booked: Suite, first: Hotel, second: Hotel, last: Hotel) {
   require has_its_turn(first, booked),
-    first.has_two_sided_doors(),
+    first.has_two_sided_doors(booked.rooms),
     suite.can_be_joined(first, booked.rooms)
   require are_done(first, plan(first), second), are_done(second, plan(second), last)
   claim booked.is_ready(last)
@@ -222,8 +222,8 @@ proof fn one_list_cleans_and_shuts_off(booked: Suite, before: Hotel, jobs: [Job]
 
 proof fn jobs_keep_the_doors(booked: Suite, before: Hotel, jobs: [Job], after: Hotel) {
   require are_all_due(before, jobs), are_done(before, jobs, after)
-  require before.has_two_sided_doors(), suite.are_connecting(before, booked.rooms)
-  claim after.has_two_sided_doors()
+  require before.has_two_sided_doors(booked.rooms), suite.are_connecting(before, booked.rooms)
+  claim after.has_two_sided_doors(booked.rooms)
   claim suite.are_connecting(after, booked.rooms)
 
   prove every room: Text, neighbor: Text {
@@ -236,7 +236,7 @@ proof fn jobs_keep_the_doors(booked: Suite, before: Hotel, jobs: [Job], after: H
 
 proof fn next_list_joins(booked: Suite, before: Hotel, jobs: [Job], after: Hotel) {
   require has_its_turn(before, booked), booked.is_shut_off(before)
-  require before.has_two_sided_doors(), suite.are_connecting(before, booked.rooms)
+  require before.has_two_sided_doors(booked.rooms), suite.are_connecting(before, booked.rooms)
   require are_all_due(before, jobs), are_done(before, jobs, after)
   claim booked.is_one_space(after)
 
@@ -266,7 +266,7 @@ spec fn is_seen_to(booked: Suite, before: Hotel, after: Hotel, room: Text, neigh
 }
 
 proof fn no_door_splits(booked: Suite, before: Hotel, after: Hotel, area: List<Text>) {
-  require booked.is_shut_off(before), before.has_two_sided_doors()
+  require booked.is_shut_off(before), before.has_two_sided_doors(booked.rooms)
   require every room: Text, neighbor: Text { is_seen_to(booked, before, after, room, neighbor) }
   require spaces.is_sealed(after, area, (from, to) => booked.is_way_within(after, from, to))
   claim spaces.is_sealed(
