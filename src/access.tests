@@ -1,3 +1,4 @@
+import json
 import keys { KeyChecks }
 import server/access_test { Customer }
 import server/request_search
@@ -27,6 +28,9 @@ fn set_up_staff(name: Str) -> Customer {
 
   spare = "{housekeeper_id}03"
   _ = add_room(spare)
+  door = json.object().put("to", first).put("this_side", "open").put("other_side", "locked")
+  expect manager.post("/rooms/{spare}/doors", door.finish()).status() == 204
+  expect manager.delete("/rooms/{spare}/doors/{first}").status() == 204
   expect manager.delete("/rooms/{spare}").status() == 204
   _ = add_room(spare)  // So that the test can send that request again.
 
