@@ -1,7 +1,7 @@
 import keys { KeyChecks }
 import server/scenarios
 import ./scene {
-  add_corridor, add_room, admin, arrive, clean, door_jobs, enter, entry, hire, set_side,
+  add_corridor, add_room, admin, arrive, clean, door_jobs, enter, entry, hire, jobs_at, set_side,
   with_server,
 }
 
@@ -97,5 +97,44 @@ test "an old job that joins the halves of a split party gets the door locked aga
     expect set_side(admin(), "1", "2", :locked).status() == 204
     expect door_jobs() == ["routine lock 2>1"]
     for party in parties[guests_inside..] { expect arrive(party).status() == 204 }
+  })
+}
+
+// The database picks each room's holder and the program sorts the jobs, so their orders must agree.
+test "arrivals keep their order in any century or time zone, however close they are" {
+  (earlier, later) = each(
+    ("0001-01-01T00:00:00Z", "1969-12-31T23:59:59Z"),
+    ("2027-03-01T15:00:00Z", "9999-12-31T23:59:59Z"),
+    ("2027-03-02T01:00:00+14:00", "2027-03-01T01:00:00-12:00"),
+    ("2027-03-01T15:00:00.001Z", "2027-03-01T15:00:00.002Z"),
+  )
+
+  with_server(() => {
+    add_corridor(2, :open)
+    _ = enter_at(later, ["1", "2"])
+    first = enter_at(earlier, ["2"])
+    expect jobs_at(admin(), "/jobs").map(job => job.purpose.party == first)
+      == [true, true, true, false]
+
+    suites = admin().get("/suites")
+    expect suites.int_at("items.0.party") == first
+    expect suites.int_at("items.1.holdups.1.party") == first
+  })
+}
+
+fn enter_at(arrives_at: Str, rooms: [Str]) -> Int {
+  body = json.object().put("name", "Okafor").put("arrives_at", arrives_at).put("rooms", rooms)
+  admin().post("/parties", body.finish()).int_at("id")
+}
+
+test "a suite is held up by a party on another page" {
+  with_server(() => {
+    add_corridor(1, :locked)
+    _ = clean(admin(), "1")
+    ids = [15, 15].map(hour => enter(admin(), "Okafor", ["1"], hour).int_at("id"))
+
+    page = admin().get("/suites?limit=1&after={admin().get("/suites?limit=1").text_at("next")}")
+    expect page.int_at("items.0.party") == ids[1]
+    expect page.int_at("items.0.holdups.0.party") == ids[0]
   })
 }
