@@ -167,9 +167,7 @@ fn locking_jobs(hotel: Hotel) -> List<Job> {
       if job.action == :lock and job.is_due(hotel) and not _rest.has(job.room) { jobs.has(job) }
     }
 
-    spec earlier = jobs
     for door_to, position in room.doors {
-      invariant every job in earlier { jobs.has(job) }
       invariant every job: Job {
         if job.action == :lock and job.is_due(hotel) and job.room == number {
           jobs.has(job) or (job.door_to is some(neighbor) and _rest.has(neighbor))

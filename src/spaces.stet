@@ -124,8 +124,7 @@ pub fn groups(
   claim are_apart(result)
 
   var found = List<List<Text>>(), seen = Set<Text>()
-  for index, room in rooms {
-    invariant every other in rooms[..index] { seen.has(other) }
+  for room in rooms {
     invariant every other in seen {
       any group in found { group.has(other) }
     }
@@ -135,7 +134,6 @@ pub fn groups(
     }
 
     invariant every group in found { is_group(hotel, group, may_pass) }
-    invariant are_apart(found)
 
     if seen.has(room) { continue }
     group = group_of(hotel, room, may_pass)
@@ -213,10 +211,7 @@ pub fn index_by_room(hotel: Hotel) -> Map<Text, Int> {
     }
   }
 
-  spaces = spaces_of(hotel)
-  indexes = positions_in(spaces)
-  prove every room, _ in hotel.rooms { indexes.has(room) }
-  indexes
+  positions_in(spaces_of(hotel))
 }
 
 fn positions_in(spaces: [List<Text>]) -> Map<Text, Int> {

@@ -166,9 +166,6 @@ fn Suite.parts(self, hotel: Hotel) -> List<List<Text>> {
 
   parts = spaces.groups(hotel, @rooms.keys(), (from, to) => @is_way_within(hotel, from, to))
   prove spaces.is_sealed(hotel, @rooms.keys(), (from, to) => @is_way_within(hotel, from, to))
-  prove every part in parts {
-    every room in part { @rooms.has(room) }
-  }
 
   parts
 }

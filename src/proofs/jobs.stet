@@ -74,7 +74,6 @@ pub proof fn no_arrival_waits_behind_a_later_one(
     jobs[earlier].purpose.is_in_time_for(booked.party, arrives_at)
   }
 
-  prove jobs[index].is_due(hotel)
   prove jobs[index].purpose.is_in_time_for(booked.party, arrives_at)
 }
 
@@ -216,7 +215,6 @@ proof fn one_list_cleans_and_shuts_off(booked: Suite, before: Hotel, jobs: [Job]
     }
   } by {
     when_to_lock(before, jobs, room, neighbor)
-    when_to_open(before, jobs, room, neighbor)
   }
 }
 
@@ -228,9 +226,6 @@ proof fn jobs_keep_the_doors(booked: Suite, before: Hotel, jobs: [Job], after: H
 
   prove every room: Text, neighbor: Text {
     after.has_door(room, neighbor) == before.has_door(room, neighbor)
-  } by {
-    when_to_lock(before, jobs, room, neighbor)
-    when_to_open(before, jobs, room, neighbor)
   }
 }
 
