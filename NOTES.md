@@ -1,6 +1,7 @@
 # Notes
 
 ## Open questions
+- **Does "no job ever joins two parties" cover a list that has gone out of date?** Not today, since the service can't recall a list that has been fetched. If the desk then splits a party in two, the old jobs to open the door between them would join them, even after both have checked in. Those reports are treated like any other open door between two parties (below). Fetching the list again before opening a door narrows the gap. To close it, a housekeeper would have to claim a door job, and rebookings and check-ins of those rooms would wait for it.
 - **Does a door with only one side open hold up a suite?** Not today: the spec says that it isn't passable, so it isn't an open door. Its open side still gets a job to lock it, after the jobs that release arrivals. Until then, a guest behind the locked side could unlock it and walk through. If that matters, release should wait for both sides.
 - **What if a housekeeper reports a door open between two parties?** The report is accepted, since refusing it wouldn't shut the door, and both sides get a job to lock them. If guests are in either room, those jobs go ahead of every arrival's.
 - **Can two parties book the same room?** Yes. The spec gives no departure times, so the service can't tell a double booking from the next night's. The parties take turns, and the later one's suite says whom it's waiting for.

@@ -61,15 +61,25 @@ Accounts, rooms, parties and suites come in pages, so pass a reply's `next` as `
 
 ## What's proved, and what's tested
 Proved, for any hotel once it has been read from the database:
-- A suite is only shown as released, or checked in to, if its party holds all its rooms, they're clean and joined, and no open door leads outside it.
-- A door with either side locked isn't passable. The search from a room finds all the rooms that can be reached from it, and no others.
-- Whichever jobs on one list are done, they make no new way from one party's room to another's. That doesn't cover a list that has gone out of date.
-- Jobs are in the order above, going by the purpose that each was given.
+- **Release.** A party that's due is shown as released, and is moved in when the desk asks, exactly when it holds all its saved rooms, they're clean and joined, and no open door leads outside them. No stranger can then walk in, and none of those rooms is released to another party. A suite's rooms and their neighbors give the same verdict as the whole hotel.
+- **Holdups.** A suite that's held up says why. Each holdup is true of the room, door, party or parts that it names, and none is left out.
+- **Spaces.** A door with either side locked isn't passable. Each room is in one space, with just the rooms that a guest could walk to from it.
+- **Jobs.** `/jobs` lists exactly the jobs that are due by the rules in NOTES.md, each with its purpose and its room's housekeeper, in the order above. `/jobs/mine` lists exactly the caller's, in that order too.
+- **Earlier arrivals first.** A job that a suite is waiting for is never listed after one for a later arrival, if each room's holder was chosen rightly. No job names a party whose suite is ready.
+- **The jobs are enough.** Once a party holds all its rooms, and they connect, doing one whole list and then the next releases its suite, if nothing else changes meanwhile.
+- **No job joins two parties.** Whichever jobs on one list are done, they make no new way from one party's room to another's. **That doesn't cover a list that has gone out of date.** But whatever opens a door between two parties, both of its sides get a job to lock them, and neither suite is released while it's open.
+- **Bookings.** Entering or rebooking a party only books rooms that connect, and adds none for guests who have checked in.
+
+Where the proofs stop:
+- They can't see what SQL does. They take on trust which rooms, doors and party were read, which party holds each room, and what's saved. A new route that wrote to the tables with its own SQL wouldn't be covered.
+- They end at the value that a handler returns, before it's written as JSON. They don't say that a request finishes, or that it never panics.
+- They share a few one-line lookups with the code, such as `Hotel.side` and `Hotel.holder`. The model below doesn't.
 
 Checked by the database on every write: no room has two parties checked in, and every door has two sides.
 
 Only tested:
-- That a suite which is ready does get released, the holdups that it names, and the list of spaces.
-- Which purpose and housekeeper each job gets, and that doing the jobs releases every suite in its turn.
-- Reading and saving the data, which includes choosing the party that holds each room.
-- Roles, retries, and callers who race.
+- Reading and saving the data, which includes choosing each room's holder, making rooms dirty, and accepting valid requests. src/days.tests plays generated days in a hotel of five rooms, with every kind of change to rooms, doors and parties. After each step it compares the suites, holdups, spaces and job lists with a plain model's.
+- That a suite's rooms are loaded along with all their neighbors.
+- That no job or holdup is listed twice, and that a door inside a booked suite can't be removed.
+- Roles, and that nothing a housekeeper is sent depends on a guest's name.
+- Retries, callers who race, and that generated requests never get a 500.
