@@ -61,7 +61,7 @@ Accounts, rooms, parties and suites come in pages, so pass a reply's `next` as `
 
 ## What's proved, and what's tested
 Proved, for any hotel once it has been read from the database:
-- **Release.** A party that's due is shown as released, and is moved in when the desk asks, exactly when it holds all its saved rooms, they're clean and joined, and no open door leads outside them. No stranger can then walk in, and none of those rooms is released to another party. A suite's rooms and their neighbors give the same verdict as the whole hotel.
+- **Release.** A party that's due is shown as released, and is moved in when the desk asks, exactly when it holds all its saved rooms, they're clean and joined, and no open door leads outside them. No chain of open doors then leads in from anyone else's room, and none of those rooms is released to another party. A suite's rooms and their neighbors give the same verdict as the whole hotel.
 - **Holdups.** A suite that's held up says why. Each holdup is true of the room, door, party or parts that it names, and none is left out.
 - **Spaces.** A door with either side locked isn't passable. Each room is in one space, with just the rooms that a guest could walk to from it.
 - **Jobs.** `/jobs` lists exactly the jobs that are due by the rules in NOTES.md, each with its purpose and its room's housekeeper, in the order above. `/jobs/mine` lists exactly the caller's, in that order too.
@@ -72,7 +72,7 @@ Proved, for any hotel once it has been read from the database:
 
 Where the proofs stop:
 - They can't see what SQL does. They take on trust which rooms, doors and party were read, which party holds each room, and what's saved. A new route that wrote to the tables with its own SQL wouldn't be covered.
-- They end at the value that a handler returns, before it's written as JSON. They don't say that a request finishes, or that it never panics.
+- They end at the value that a handler returns, before it's written as JSON. They don't rule out a request that's refused, panics or never finishes.
 - They share a few one-line lookups with the code, such as `Hotel.side` and `Hotel.holder`. The model below doesn't.
 
 Checked by the database on every write: no room has two parties checked in, and every door has two sides.

@@ -85,5 +85,9 @@ fn report_side(
 data SpaceList is Json { spaces: List<List<Text>> }
 
 fn list_spaces(_: SignedIn<Text>, edit tx: Tx) -> SpaceList {
+  claim if succeeds {
+    any snapshot.whole(_) returned hotel { result.spaces == spaces.spaces_of(hotel) }
+  }
+
   SpaceList { spaces: spaces.spaces_of(snapshot.whole(edit tx)) }
 }
