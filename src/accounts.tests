@@ -1,5 +1,6 @@
 import keys { KeyChecks }
-import server/scenarios { anonymous }
+import tasks
+import server/scenarios { anonymous, wait }
 import ./scene { admin, hire, with_server }
 
 with scenarios
@@ -14,5 +15,20 @@ test "only managers list accounts and hand out tokens, and a new token ends the 
     expect dee.post("/accounts/{id}/token", "").status() == 403
     expect admin().post("/accounts/{id}/token", "").status() == 201
     expect dee.get("/accounts").status() == 401
+  })
+}
+
+test "a manager can't undo a revocation by asking for a new token just before it" {
+  with_server(() => {
+    (id, mo) = hire("mo", :manager)
+    (replaced, revoked) = tasks.all(
+      () => mo.with_slow_body(1s).post("/accounts/{id}/token", `{}`).status(),
+      () => {
+        wait(500ms)
+        admin().delete("/accounts/{id}/token").status()
+      },
+    )
+
+    expect (replaced, revoked) == (401, 204)
   })
 }
