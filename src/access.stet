@@ -19,10 +19,15 @@ pub type Role = housekeeper | front_desk | manager
 pub Role is Json
 pub Role is Row
 
-pub type Manager = Staff<Text>
+// Who signed in, and with which stored token. ADMIN_TOKEN isn't stored, so it has no hash.
+pub type Login { pub readonly account: Int, token_hash: [u8; 32]? }
+
+fn Login.id(self) -> Text { "{@account}" }
+
+pub type Manager = Staff<Login>
 
 // The front desk or a manager.
-pub type Desk = verbs.HasRole<Text, desk_rank>
+pub type Desk = verbs.HasRole<Login, desk_rank>
 const desk_rank = 1
 expect desk_rank == Int(Role.front_desk)
 
@@ -30,33 +35,37 @@ expect desk_rank == Int(Role.front_desk)
 // reporting work that nobody has done.
 pub check Housekeeping {}
 
-pub Housekeeping is verbs.Caller<Text> {
+pub Housekeeping is verbs.Caller<Login> {
   checks = ["not front_desk"]
-  fn admit(take by: SignedIn<Text>, _given: (), edit _tx: verbs.NoDatabase) -> Housekeeping {
+  fn admit(take by: SignedIn<Login>, _given: (), edit _tx: verbs.NoDatabase) -> Housekeeping {
     if by.role == Int(Role.front_desk) { fail error.forbidden() }
     Housekeeping {}
   }
 }
 
 // The first migration adds this account, which is a manager.
-const admin_id: Str = "1"
+const admin_login = Login { account: 1, token_hash: none }
 
 data TokenOwner is Row { id: Int, role: Role }
 
 // The admin's token is a setting. Every other is stored, as its hash.
-pub fn sign_in(request: http.SignInRequest, admin_token: keys.Key) -> auth.SignIn<Text> {
+pub fn sign_in(request: http.SignInRequest, admin_token: keys.Key) -> auth.SignIn<Login> {
   proof = auth.verify_key("ADMIN_TOKEN", request.bearer(), admin_token) catch e {
     return auth.key_unavailable(e)
   }
 
   if proof is not none {
-    return auth.by_proof_lookup(proof, _ => :found(copy admin_id, Int(Role.manager)))
+    return auth.by_proof_lookup_with_id(
+      proof,
+      _ => :found(admin_login, Int(Role.manager)),
+      Login.id,
+    )
   }
 
-  auth.by_hash(request.bearer(), hash => {
+  auth.by_hash_with_id(request.bearer(), hash => {
     owner = Accounts.whole().find_by_token<TokenOwner>("token_hash", hash) else return :unknown
-    :found("{owner.id}", Int(owner.role))
-  })
+    :found(Login { account: owner.id, token_hash: hash }, Int(owner.role))
+  }, Login.id)
 }
 
 // ## Tables

@@ -4,13 +4,13 @@ import json { Json }
 import server/db { Tx }
 import server/http { SignedIn }
 import server/verbs { Verbs }
-import ./access { Housekeeping, Manager }
+import ./access { Housekeeping, Login, Manager }
 import ./hotel { Position }
 import ./rooms { RoomNumber }
 import ./snapshot { SideRow }
 import ./spaces
 
-pub fn add_routes(edit router: http.Router<Text>) {
+pub fn add_routes(edit router: http.Router<Login>) {
   router.query("GET /rooms/:room/doors", list_doors)
   router.change("POST /rooms/:room/doors", add_door)
   router.change("PUT /rooms/:room/doors/:neighbor", report_side)
@@ -22,7 +22,7 @@ pub fn add_routes(edit router: http.Router<Text>) {
 data Door is Json { to: RoomNumber, this_side: Position, other_side: Position }
 data DoorList is Json { doors: List<Door> }
 
-fn list_doors(_: SignedIn<Text>, edit tx: Tx, room: RoomNumber) -> DoorList {
+fn list_doors(_: SignedIn<Login>, edit tx: Tx, room: RoomNumber) -> DoorList {
   hotel = snapshot.around(edit tx, Set<Text>.of([room]))
   found = hotel.rooms.get(room) else fail error.not_found()
   doors = found.doors.map((to, this_side) => {
@@ -84,7 +84,7 @@ fn report_side(
 
 data SpaceList is Json { spaces: List<List<Text>> }
 
-fn list_spaces(_: SignedIn<Text>, edit tx: Tx) -> SpaceList {
+fn list_spaces(_: SignedIn<Login>, edit tx: Tx) -> SpaceList {
   claim if succeeds {
     any snapshot.whole(_) returned hotel { result.spaces == spaces.spaces_of(hotel) }
   }

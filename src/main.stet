@@ -8,7 +8,7 @@ import settings
 import server/config
 import server/db { Db }
 import server/http
-import ./access { Role }
+import ./access { Login, Role }
 import ./accounts
 import ./database
 import ./rooms
@@ -20,7 +20,7 @@ import ./turnover
 claim never uses parties.move_in except [parties.check_in]
 claim never uses parties.book except [parties.add_party, parties.rebook]
 
-fn add_routes(edit router: http.Router<Text>) {
+fn add_routes(edit router: http.Router<Login>) {
   accounts.add_routes(edit router)
   rooms.add_routes(edit router)
   doors.add_routes(edit router)

@@ -7,13 +7,13 @@ import server/http { Created }
 import server/owned
 import server/row
 import server/verbs { Verbs }
-import ./access { Desk, Stay }
+import ./access { Desk, Login, Stay }
 import ./accounts { Added, Name }
 import ./rooms { RoomNumber }
 import ./snapshot
 import ./suite { Suite }
 
-pub fn add_routes(edit router: http.Router<Text>) {
+pub fn add_routes(edit router: http.Router<Login>) {
   router.read("GET /parties", list_parties)
   router.query("GET /parties/:id", show_party)
   router.change("POST /parties", add_party)

@@ -6,9 +6,9 @@ import server/db { Page, Tx }
 import server/http { SignedIn }
 import server/owned
 import server/verbs { Verbs }
-import ./access { Housekeeping, Manager, Role }
+import ./access { Housekeeping, Login, Manager, Role }
 
-pub fn add_routes(edit router: http.Router<Text>) {
+pub fn add_routes(edit router: http.Router<Login>) {
   router.read("GET /rooms", list_rooms)
   router.change("PUT /rooms/:room", put_room)
   router.change("DELETE /rooms/:room", remove_room)
@@ -24,7 +24,7 @@ fn is_room_number(text: Str) -> Bool {
 
 pub data RoomRow is Json, Row { number: Text, is_clean: Bool, housekeeper: Int? }
 
-fn list_rooms(_: SignedIn<Text>, paging: owned.Wanted<500>) -> Page<RoomRow> {
+fn list_rooms(_: SignedIn<Login>, paging: owned.Wanted<500>) -> Page<RoomRow> {
   db.page<RoomRow>(access.rooms(), "number", paging.page())
 }
 

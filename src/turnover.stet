@@ -5,13 +5,13 @@ import server/db { Page, Tx }
 import server/http { SignedIn }
 import server/owned
 import server/verbs { Verbs }
-import ./access { Stay }
+import ./access { Login, Stay }
 import ./hotel { Hotel }
 import ./jobs { Job }
 import ./snapshot
 import ./suite { Holdup, Suite }
 
-pub fn add_routes(edit router: http.Router<Text>) {
+pub fn add_routes(edit router: http.Router<Login>) {
   router.query("GET /jobs", list_jobs)
   router.query("GET /jobs/mine", list_own_jobs)
   router.query("GET /suites", list_suites)
@@ -20,7 +20,7 @@ pub fn add_routes(edit router: http.Router<Text>) {
 
 data JobList is Json { jobs: List<Job> }
 
-fn list_jobs(_: SignedIn<Text>, edit tx: Tx) -> JobList {
+fn list_jobs(_: SignedIn<Login>, edit tx: Tx) -> JobList {
   claim if succeeds {
     any snapshot.whole(_) returned hotel { result.jobs == jobs.plan(hotel) }
   }
@@ -28,15 +28,12 @@ fn list_jobs(_: SignedIn<Text>, edit tx: Tx) -> JobList {
   JobList { jobs: jobs.plan(snapshot.whole(edit tx)) }
 }
 
-fn list_own_jobs(caller: SignedIn<Text>, edit tx: Tx) -> JobList {
+fn list_own_jobs(caller: SignedIn<Login>, edit tx: Tx) -> JobList {
   claim if succeeds {
-    any snapshot.whole(_) returned hotel {
-      caller.id.to_int() is some(own) and result.jobs == jobs.plan_for(hotel, own)
-    }
+    any snapshot.whole(_) returned hotel { result.jobs == jobs.plan_for(hotel, caller.id.account) }
   }
 
-  id = caller.id.to_int() else panic("a caller's id is their account's")
-  JobList { jobs: jobs.plan_for(snapshot.whole(edit tx), id) }
+  JobList { jobs: jobs.plan_for(snapshot.whole(edit tx), caller.id.account) }
 }
 
 type Status = held_up | released | checked_in
@@ -74,7 +71,7 @@ fn report_on(stay: Stay, hotel: Hotel) -> Report {
   Report { party, arrives_at, rooms, status, holdups }
 }
 
-fn list_suites(_: SignedIn<Text>, edit tx: Tx, paging: owned.Wanted<100>) -> Page<Report> {
+fn list_suites(_: SignedIn<Login>, edit tx: Tx, paging: owned.Wanted<100>) -> Page<Report> {
   claim if succeeds {
     last Tx.page<Stay> returned stays
       and last snapshot.around(_, asked) returned loaded
@@ -89,7 +86,7 @@ fn list_suites(_: SignedIn<Text>, edit tx: Tx, paging: owned.Wanted<100>) -> Pag
   Page { items: page.items.map(stay => report_on(stay, hotel)), next: page.next }
 }
 
-fn show_suite(_: SignedIn<Text>, edit tx: Tx, party: Int) -> Report {
+fn show_suite(_: SignedIn<Login>, edit tx: Tx, party: Int) -> Report {
   claim if succeeds {
     last Tx.find<Stay> returned some(saved)
       and last snapshot.around(_, asked) returned hotel
