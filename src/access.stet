@@ -68,6 +68,16 @@ pub fn sign_in(request: http.SignInRequest, admin_token: keys.Key) -> auth.SignI
   }, Login.id)
 }
 
+// Signing in comes before a request's body and its transaction, so the token may have been revoked
+// or replaced since.
+fn confirm_token(edit tx: Tx, caller: SignedIn<Login>) {
+  hash = caller.id.token_hash else return
+  own = Accounts.readable(caller.owner())
+  if tx.one<Int>("select id from {own} where token_hash = {hash}") is none {
+    fail error.new(401, code: "token_revoked")
+  }
+}
+
 // ## Tables
 
 pub type Accounts {}

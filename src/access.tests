@@ -1,8 +1,9 @@
 import json
 import keys { KeyChecks }
+import tasks
 import server/access_test { Customer }
 import server/request_search
-import server/scenarios { anonymous }
+import server/scenarios { anonymous, wait }
 import server/test_db
 import server/two_worlds
 import ./scene {
@@ -88,6 +89,36 @@ test "only a manager can remove a room, and a refusal changes nothing and names 
 
     expect mo.delete("/rooms/SPARE").status() == 204
     expect hotel_rows() == before.filter(row => row[0] != "SPARE")
+  })
+}
+
+test "a write is refused if its token is revoked or replaced while it's on its way" {
+  ending = each("DELETE", "POST")
+  (role, method, path, body) = each(
+    (Role.manager, "POST", "/rooms/1/doors", `{"to":"2","this_side":"open","other_side":"open"}`),
+    (Role.front_desk, "POST", "/parties", entry("Okafor", ["1"])),
+    (Role.housekeeper, "PUT", "/rooms/1/cleaning", `{"is_clean":true}`),
+  )
+
+  with_server(() => {
+    (id, leaver) = hire("leaver", role)
+    for room in ["1", "2"] { _ = add_room(room) }
+    before = hotel_rows()
+    (written, ended) = tasks.all(
+      () => leaver.with_slow_body(1s).call(method, path, body).status(),
+      () => {
+        wait(500ms)
+        admin().call(ending, "/accounts/{id}/token", "").status()
+      },
+    )
+
+    expect (written, ended) == (401, if ending == "DELETE" { 204 } else { 201 })
+    expect hotel_rows() == before
+
+    // A slow caller who still has their token is served.
+    (_, colleague) = hire("colleague", role)
+    expect colleague.with_slow_body(1s).call(method, path, body).status() is 201 | 204
+    expect hotel_rows() != before
   })
 }
 

@@ -20,6 +20,13 @@ import ./turnover
 claim never uses parties.move_in except [parties.check_in]
 claim never uses parties.book except [parties.add_party, parties.rebook]
 
+// Nothing is written until the caller's token has been confirmed in the same transaction. These are
+// all the calls that the program writes with.
+claim before db.Tx.execute inside db.change { access.confirm_token returned _ }
+claim before db.Tx.execute_one inside db.change { access.confirm_token returned _ }
+claim before db.Tx.must_change inside db.change { access.confirm_token returned _ }
+claim before db.Tx.insert_all inside db.change { access.confirm_token returned _ }
+
 fn add_routes(edit router: http.Router<Login>) {
   accounts.add_routes(edit router)
   rooms.add_routes(edit router)
