@@ -70,6 +70,8 @@ Proved, for any hotel once it has been read from the database:
 - **No job joins two parties.** Whichever jobs on one list are done, they make no new way from one party's room to another's. **That doesn't cover a list that has gone out of date.** But whatever opens a door between two parties, both of its sides get a job to lock them, and neither suite is released while it's open.
 - **Bookings.** Entering or rebooking a party only books rooms that connect, and adds none for guests who have checked in.
 
+Proved of every route: before it writes, it confirms its caller's token in the same transaction. That covers the four library calls that the program writes with, which src/main.stet lists.
+
 Where the proofs stop:
 - They can't see what SQL does. They take on trust which rooms, doors and party were read, which party holds each room, and what's saved. A new route that wrote to the tables with its own SQL wouldn't be covered.
 - They end at the value that a handler returns, before it's written as JSON. They don't rule out a request that's refused, panics or never finishes.
@@ -82,4 +84,5 @@ Only tested:
 - That a suite's rooms are loaded along with all their neighbors.
 - That no job or holdup is listed twice, and that a door inside a booked suite can't be removed.
 - Roles, and that nothing a housekeeper is sent depends on a guest's name.
+- That confirming a token refuses one that has been revoked or replaced. A write that has already been confirmed may still finish, and counts as having come first.
 - Retries, callers who race, and that generated requests never get a 500.

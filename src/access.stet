@@ -24,21 +24,37 @@ pub type Login { pub readonly account: Int, token_hash: [u8; 32]? }
 
 fn Login.id(self) -> Text { "{@account}" }
 
-pub type Manager = Staff<Login>
+pub check Manager { staff: Staff<Login> }
+
+pub Manager is verbs.Caller<Login> {
+  checks = ["current token"]
+  fn admit(take by: Staff<Login>, _given: (), edit tx: Tx) -> Manager {
+    confirm_token(edit tx, http.caller_of_staff(by))
+    Manager { staff: by }
+  }
+}
 
 // The front desk or a manager.
-pub type Desk = verbs.HasRole<Login, desk_rank>
-const desk_rank = 1
-expect desk_rank == Int(Role.front_desk)
+pub check Desk {}
+
+pub Desk is verbs.Caller<Login> {
+  checks = ["current token"]
+  role = Int(Role.front_desk)
+  fn admit(take by: SignedIn<Login>, _given: (), edit tx: Tx) -> Desk {
+    confirm_token(edit tx, by)
+    Desk {}
+  }
+}
 
 // A housekeeper or a manager. The front desk is left out, so that it can't release a suite by
 // reporting work that nobody has done.
 pub check Housekeeping {}
 
 pub Housekeeping is verbs.Caller<Login> {
-  checks = ["not front_desk"]
-  fn admit(take by: SignedIn<Login>, _given: (), edit _tx: verbs.NoDatabase) -> Housekeeping {
+  checks = ["current token", "not front_desk"]
+  fn admit(take by: SignedIn<Login>, _given: (), edit tx: Tx) -> Housekeeping {
     if by.role == Int(Role.front_desk) { fail error.forbidden() }
+    confirm_token(edit tx, by)
     Housekeeping {}
   }
 }
@@ -74,7 +90,7 @@ fn confirm_token(edit tx: Tx, caller: SignedIn<Login>) {
   hash = caller.id.token_hash else return
   own = Accounts.readable(caller.owner())
   if tx.one<Int>("select id from {own} where token_hash = {hash}") is none {
-    fail error.new(401, code: "token_revoked")
+    fail error.new(401, "that token has been revoked or replaced", code: "token_revoked")
   }
 }
 
@@ -88,7 +104,7 @@ Accounts is tables.OfMember {
 }
 
 pub fn accounts(manager: Manager) -> sql.Writable<Accounts, sql.Everyone> {
-  Accounts.whole().for_staff(manager)
+  Accounts.whole().for_staff(manager.staff)
 }
 
 pub type Rooms {}

@@ -3,7 +3,8 @@ import keys { KeyChecks }
 import tasks
 import server/scenarios
 import ./scene {
-  add_corridor, admin, arrive, clean, depart, door_jobs, enter, entry, set_side, with_server,
+  add_corridor, admin, arrive, clean, depart, door_jobs, enter, entry, hire, set_side, with_server,
+  with_token,
 }
 
 with scenarios
@@ -132,5 +133,20 @@ test "a check-in that races the last guests' check-out never gets their room" {
       () => tasks.all(() => arrive(next).status(), () => depart(leaving).status()),
     )
     expect statuses == (409, 204)
+  })
+}
+
+test "a manager who renews their token as it's revoked is left without one" {
+  set_time_limit(120s)
+  with_server(() => {
+    (id, mo) = hire("mo", :manager)
+    path = "/accounts/{id}/token"
+    (renewed, revoked) =
+      simulate(only: [], () => tasks.all(() => mo.post(path, ""), () => admin().delete(path)))
+
+    expect revoked.status() == 204 and mo.get("/jobs").status() == 401
+    if renewed.status() != 401 {
+      expect with_token("mo", renewed.text_at("token")).get("/jobs").status() == 401
+    }
   })
 }
