@@ -68,7 +68,7 @@ Proved, for any hotel once it has been read from the database:
 - **Earlier arrivals first.** A job that a suite is waiting for is never listed after one for a later arrival, if each room's holder was chosen rightly. No job names a party whose suite is ready.
 - **The jobs are enough.** Once a party holds all its rooms, and they connect, doing one whole list and then the next releases its suite, if nothing else changes meanwhile.
 - **No job joins two parties.** Whichever jobs on one list are done, they make no new way from one party's room to another's. **That doesn't cover a list that has gone out of date.** But whatever opens a door between two parties, both of its sides get a job to lock them, and neither suite is released while it's open.
-- **Bookings.** Entering or rebooking a party only books rooms that connect, and adds none for guests who have checked in.
+- **Bookings.** Entering or rebooking a party books that party each room that the desk asked for and it didn't have, and no other. It's refused unless the rooms asked for connect, and adds none for guests who have checked in. Dropping the rooms that a party gives up is only tested.
 
 Proved of every route: before it writes, it confirms its caller's token in the same transaction. That covers the four library calls that the program writes with, which src/main.stet lists.
 

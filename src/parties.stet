@@ -52,6 +52,12 @@ data Entry is Json { name: Name, arrives_at: Moment, rooms: RoomNumbers }
 fn add_party(desk: Desk, edit tx: Tx, entry: Entry) -> Created<Added> {
   claim before book(_, _, _, booked) { last as_suite returned checked and booked == checked }
 
+  // The party whose id the desk is given has all of the rooms that it asked for.
+  claim if succeeds {
+    last as_suite(numbers: entry.rooms) returned checked
+      and book(party: result.value.id, rooms: checked) returned _
+  }
+
   rooms = as_suite(edit tx, entry.rooms)
   added = row.required(tx.execute_one<Added>("""
     insert into {access.parties(desk)} (name, arrives_at) values ({entry.name}, {entry.arrives_at})
@@ -69,6 +75,13 @@ fn rebook(desk: Desk, edit tx: Tx, id: Int, entry: Entry) {
       and last as_suite returned checked
       and added == checked.difference(saved.rooms)
       and (added.is_empty() or not saved.is_checked_in)
+  }
+
+  // The party gets each room that it asked for and didn't have.
+  claim if succeeds {
+    last find_stay(id: id) returned saved
+      and last as_suite(numbers: entry.rooms) returned checked
+      and book(party: id, rooms: checked.difference(saved.rooms)) returned _
   }
 
   stay = find_stay(edit tx, id)
@@ -90,6 +103,16 @@ fn rebook(desk: Desk, edit tx: Tx, id: Int, entry: Entry) {
 
 // Refuses rooms that could never be released together.
 fn as_suite(edit tx: Tx, numbers: RoomNumbers) -> Set<Text> {
+  claim if succeeds {
+    every number in numbers { result.has(number) }
+  }
+
+  claim if succeeds {
+    every room in result {
+      any number in numbers { number == room }
+    }
+  }
+
   claim if succeeds {
     last snapshot.around(_, asked) returned loaded
       and asked == result
@@ -117,7 +140,7 @@ fn book(desk: Desk, edit tx: Tx, party: Int, rooms: Set<Text>) {
   _ = tx.insert_all(access.bookings(desk), rooms.map(room => Booking { party, room }))
 }
 
-fn find_stay(edit tx: Tx, id: Int) -> Stay { error.found(tx.find<Stay>(access.stays(), id)) }
+pub fn find_stay(edit tx: Tx, id: Int) -> Stay { error.found(tx.find<Stay>(access.stays(), id)) }
 
 fn already_checked_in() -> error.Error {
   error.conflict("that party has checked in", code: "checked_in")
@@ -141,6 +164,10 @@ fn check_in(desk: Desk, edit tx: Tx, id: Int) {
   }
 
   // A party whose suite is ready isn't turned away.
+  claim after find_stay returned stay {
+    if not stay.is_checked_in { snapshot.around(numbers: stay.rooms) called }
+  }
+
   claim after snapshot.around(_, rooms) returned hotel {
     if (Suite { party: id, rooms }).is_ready(hotel) { move_in called }
   }

@@ -1,5 +1,4 @@
 // What there is to do, and what each suite is still waiting for. All staff may see these.
-import error
 import json { Json }
 import server/db { Page, Tx }
 import server/http { SignedIn }
@@ -8,6 +7,7 @@ import server/verbs { Verbs }
 import ./access { Login, Stay }
 import ./hotel { Hotel }
 import ./jobs { Job }
+import ./parties
 import ./snapshot
 import ./suite { Holdup, Suite }
 
@@ -88,12 +88,12 @@ fn list_suites(_: SignedIn<Login>, edit tx: Tx, paging: owned.Wanted<100>) -> Pa
 
 fn show_suite(_: SignedIn<Login>, edit tx: Tx, party: Int) -> Report {
   claim if succeeds {
-    last Tx.find<Stay> returned some(saved)
+    last parties.find_stay(id: party) returned saved
       and last snapshot.around(_, asked) returned hotel
       and asked == saved.rooms
       and result.describes(saved, hotel)
   }
 
-  stay = error.found(tx.find<Stay>(access.stays(), party))
+  stay = parties.find_stay(edit tx, party)
   report_on(stay, snapshot.around(edit tx, stay.rooms))
 }
