@@ -51,7 +51,7 @@ An account's role is `housekeeper`, `front_desk` or `manager`. A manager may use
 | | `POST /rooms/:room/doors`, `DELETE …/doors/:neighbor` | Adds or removes a door |
 | | `GET`, `POST /accounts` | Lists accounts, or adds one |
 | | `POST`, `DELETE /accounts/:id/token` | Replaces or revokes an account's token |
-| Anyone | `GET /healthz` | Says if the server is ready |
+| Anyone | `GET /healthz` | Says if the server is up, without asking the database |
 
 A job's `action` is `lock`, `clean` or `open`, and it leaves the list when its result is reported. The `kind` of its `purpose` sets its place: `urgent` if an open door leads out of an occupied room, then `arrival` by the time of the arrival that waits for it, and then `routine`. **Fetch the list again before opening a door,** since a rebooking or a report may have withdrawn that job.
 
