@@ -43,3 +43,11 @@ test "a door can be removed once no suite depends on it" {
     expect admin().delete("/rooms/2/doors/1").status() == 404
   })
 }
+
+test "there's no door to remove between the two ends of a suite" {
+  with_server(() => {
+    add_corridor(3, :open)
+    expect enter(admin(), "Okafor", ["1", "2", "3"]).status() == 201
+    expect admin().delete("/rooms/1/doors/3").status() == 404
+  })
+}
