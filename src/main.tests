@@ -1,10 +1,10 @@
-// Tests of the whole server, with callers who race.
+// Tests of the whole server, most of them with callers who race.
 import keys { KeyChecks }
 import tasks
 import server/scenarios
 import ./scene {
-  add_corridor, admin, arrive, clean, depart, door_jobs, enter, entry, hire, set_side, with_server,
-  with_token,
+  add_corridor, admin, arrive, clean, connect, depart, door_jobs, enter, entry, hire, set_side,
+  with_server, with_token,
 }
 
 with scenarios
@@ -147,6 +147,49 @@ test "a manager who renews their token as it's revoked is left without one" {
     expect revoked.status() == 204 and mo.get("/jobs").status() == 401
     if renewed.status() != 401 {
       expect with_token("mo", renewed.text_at("token")).get("/jobs").status() == 401
+    }
+  })
+}
+
+test "a path to something that isn't there gets 404, whoever has the rooms around it" {
+  (booked, is_checked_in) = (each(1..=3), each(false, true))
+  with_server(() => {
+    add_corridor(3, :locked)
+    rooms = ["1", "2", "3"][..booked]
+    for room in 1..booked {
+      _ = set_side(admin(), "{room}", "{room + 1}", :open)
+      _ = set_side(admin(), "{room + 1}", "{room}", :open)
+    }
+
+    for room in rooms { _ = clean(admin(), room) }
+    party = enter(admin(), "Okafor", rooms).int_at("id")
+    if is_checked_in { expect arrive(party).status() == 204 }
+
+    // There's no room 4, and only rooms that are side by side have a door.
+    for room in 1..=4 {
+      for neighbor in 1..=4 {
+        if (room - neighbor).abs() == 1 and max(room, neighbor) < 4 { continue }
+        expect admin().delete("/rooms/{room}/doors/{neighbor}").status() == 404
+        expect set_side(admin(), "{room}", "{neighbor}", :open).status() == 404
+      }
+    }
+
+    nobody = party + 1
+    for reply in [
+      admin().delete("/rooms/4"),
+      admin().get("/rooms/4/doors"),
+      clean(admin(), "4"),
+      connect("4", "1", :open),
+      admin().get("/suites/{nobody}"),
+      admin().get("/parties/{nobody}"),
+      admin().put("/parties/{nobody}", entry("Silva", ["1", "3"])),
+      admin().delete("/parties/{nobody}"),
+      arrive(nobody),
+      depart(nobody),
+      admin().post("/accounts/2/token", ""),
+      admin().delete("/accounts/2/token"),
+    ] {
+      expect reply.status() == 404
     }
   })
 }
