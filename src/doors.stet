@@ -50,6 +50,9 @@ fn add_door(manager: Manager, edit tx: Tx, room: RoomNumber, door: Door) {
 
 // A door inside a booked suite stays, or that suite might never be joined.
 fn remove_door(manager: Manager, edit tx: Tx, room: RoomNumber, neighbor: RoomNumber) {
+  hotel = snapshot.around(edit tx, Set<Text>.of([room]))
+  if not hotel.has_door(room, neighbor) { fail error.not_found() }
+
   party_in_both = tx.one<Int>("""
     select party from {access.turns()} turn where room in ({room}, {neighbor})
     group by party having count(*) = 2 limit 1
