@@ -15,7 +15,7 @@
 4. Nobody is given a room that another party is still in.
 5. A job for an earlier arrival is never listed after one for a later arrival.
 6. A suite that's held up always says why, and once its rooms are its own, doing the listed jobs releases it.
-7. Once a token has been revoked or replaced, no write with it can begin, even one whose request was already on its way. So nobody can undo their own revocation.
+7. Once a token has been revoked or replaced, no write with it can begin, even one whose request was already on its way. So a token can't be used to undo its own revocation.
 
 ## Other rules
 - A room is held by the party that's in it, or else by the earliest that's due. A tie goes to the party that was entered first.
