@@ -3,10 +3,6 @@
 ## Open questions
 - **Does "no job ever joins two parties" cover a list that has gone out of date?** Not today, since the service can't recall a list that has been fetched. If the desk then splits a party in two, or gives one of its rooms to an earlier arrival such as a walk-in, the old jobs to open the door between them would join them, even after guests have checked in. Those reports are treated like any other open door between two parties (below). Fetching the list again before opening a door narrows the gap. To close it, a housekeeper would have to claim a door job, and rebookings and check-ins of those rooms would wait for it.
 - **Does a door with only one side open hold up a suite?** Not today: the spec says that it isn't passable, so it isn't an open door. Its open side still gets a job to lock it, but after the jobs for every arrival, however distant, even if guests are in both rooms. Until then, a guest behind the locked side could unlock it and walk through. If that matters, release should wait for both sides, or that job should be urgent beside an occupied room.
-- **What if a housekeeper reports a door open between two parties?** The report is accepted, since refusing it wouldn't shut the door, and both sides get a job to lock them. If guests are in either room, those jobs go ahead of every arrival's.
-- **Can two parties book the same room?** Yes. The spec gives no departure times, so the service can't tell a double booking from the next night's. The parties take turns, and the later one's suite says whom it's waiting for.
-- **Can a party have rooms that don't connect?** No, since its suite could never be joined. The desk enters such a group as several parties.
-- **Should dismissing someone do more than revoke their token?** Not today. Tokens that a manager handed out keep working, including one for the admin's account, which also outlasts a change of ADMIN_TOKEN. So after dismissing a manager, replace or revoke those too. A housekeeper keeps their rooms until a manager reassigns them, so those jobs are on nobody else's own list. The alternative is to record who issued each token, and to close an account in one step.
 
 ## What must always hold
 1. No suite is released, and nobody is checked in, until all its rooms are clean and joined and no open door leads outside it.
@@ -18,9 +14,12 @@
 7. Once a token has been revoked or replaced, no write with it can begin, even one whose request was already on its way. So a token can't be used to undo its own revocation.
 
 ## Other rules
+- A party's rooms must connect. The desk enters any other group as several parties.
+- For now, parties may book the same room. They take turns, and the later one's suite says whom it's waiting for.
 - A room is held by the party that's in it, or else by the earliest that's due. A tie goes to the party that was entered first.
 - The clock changes nothing. A party may check in early, and one that never comes holds its rooms until the desk cancels or rebooks it.
 - A release isn't final until check-in. A later report, or an earlier booking of one of its rooms, holds the suite up again.
+- A report that joins two parties is accepted, since refusing it wouldn't shut the door. Both sides get a job to lock them.
 - A side of a door that's shut but not locked is reported as `open`.
 - A party's doors get no job to open them while an open door leads out of its rooms, or if their rooms are already joined another way.
 - There's no job to clean an occupied room, to open a door for guests who have checked in, or to lock a door between two rooms that nobody holds.
@@ -31,4 +30,5 @@
 - Housekeepers see a party's id, and never its name.
 - A room can't be removed while it has a door or a booking, nor a door while one party has booked both of its rooms. Two rooms have at most one door between them.
 - A room's number is 1 to 20 digits, capitals or hyphens, and a name is 1 to 200 characters.
+- Revoking a token ends only that token. Those that a dismissed manager handed out keep working, including one for the admin's account, which also outlasts a change of ADMIN_TOKEN. A housekeeper keeps their rooms until a manager reassigns them by hand.
 - ADMIN_TOKEN can only be revoked by changing that setting. Revoking the admin account's token succeeds, but only ends one that was issued for it.
