@@ -55,6 +55,12 @@ pub fn add_corridor(length: Int, position: Position) {
   }
 }
 
+// Adds a row of clean rooms, numbered from 1, with the doors between them locked.
+pub fn add_clean_corridor(length: Int) {
+  add_corridor(length, :locked)
+  for room in 1..=length { expect clean(admin(), "{room}").status() == 204 }
+}
+
 pub fn set_side(client: TestClient, room: Str, neighbor: Str, position: Position) -> Reply {
   client.put("/rooms/{room}/doors/{neighbor}", json.object().put("position", position).finish())
 }

@@ -1,8 +1,8 @@
 import keys { KeyChecks }
 import server/scenarios
 import ./scene {
-  add_corridor, add_room, admin, arrive, clean, door_jobs, enter, entry, hire, jobs_at, set_side,
-  with_server,
+  add_clean_corridor, add_corridor, add_room, admin, arrive, clean, door_jobs, enter, entry, hire,
+  jobs_at, set_side, with_server,
 }
 
 with scenarios
@@ -63,6 +63,60 @@ test "a room goes to the earliest arrival, and in a tie to the party that was en
       expect suites.text_at("items.{later}.holdups.0.reason") == "reserved"
       expect suites.int_at("items.{later}.holdups.0.party") == ids[1]
     }
+  })
+}
+
+test "strangers aren't released until both sides of the door between them are locked" {
+  with_server(() => {
+    add_clean_corridor(3)
+    _ = set_side(admin(), "1", "2", :open)
+    later = enter(admin(), "Okafor", ["1"], hour: 16).int_at("id")
+    earlier = enter(admin(), "Silva", ["2"], hour: 15).int_at("id")
+    for party in [later, earlier] { expect arrive(party).status() == 409 }
+    expect admin().get("/suites/{later}").json_at("holdups")
+      == `[{"reason":"unlocked_door","room":"1","leads_to":"2"}]`
+    expect admin().get("/suites/{earlier}").json_at("holdups")
+      == `[{"reason":"unlocked_door","room":"2","leads_to":"1"}]`
+    expect door_jobs() == ["arrival lock 1>2"]
+    expect jobs_at(admin(), "/jobs").map(job => job.purpose.party) == [earlier]
+    expect admin().get("/spaces").json_at("spaces") == `[["1"],["2"],["3"]]`
+
+    _ = set_side(admin(), "1", "2", :locked)
+    for party in [later, earlier] {
+      expect admin().get("/suites/{party}").text_at("status") == "released"
+    }
+  })
+}
+
+test "one open side of a door to an occupied room is locked before any arrival's job" {
+  with_server(() => {
+    add_clean_corridor(3)
+    staying = enter(admin(), "Okafor", ["1"]).int_at("id")
+    expect arrive(staying).status() == 204
+    _ = enter(admin(), "Silva", ["3"], hour: 13)
+    _ = admin().put("/rooms/3/cleaning", `{"is_clean":false}`)
+    _ = set_side(admin(), "2", "1", :open)
+
+    expect door_jobs() == ["urgent lock 2>1"]
+    expect jobs_at(admin(), "/jobs").map(job => "{job.action.name} {job.room}")
+      == ["lock 2", "clean 3"]
+    suite = admin().get("/suites/{staying}")
+    expect suite.text_at("status") == "checked_in" and suite.json_at("holdups") == "[]"
+  })
+}
+
+test "a suite waits for the far side of a door to a room that nobody has booked" {
+  with_server(() => {
+    add_clean_corridor(3)
+    family = enter(admin(), "Okafor", ["1", "2"]).int_at("id")
+    for (room, neighbor) in [("1", "2"), ("2", "1"), ("3", "2")] {
+      _ = set_side(admin(), room, neighbor, :open)
+    }
+
+    expect admin().get("/suites/{family}").json_at("holdups")
+      == `[{"reason":"unlocked_door","room":"2","leads_to":"3"}]`
+    expect door_jobs() == ["arrival lock 3>2"]
+    expect jobs_at(admin(), "/jobs").map(job => job.purpose.party) == [family]
   })
 }
 
