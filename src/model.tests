@@ -74,10 +74,12 @@ pub fn Model.holdups(self, party: Guests) -> List<Text> {
     }
 
     for neighbor in @rooms() {
-      if party.rooms.has(neighbor) or not @is_open(room, neighbor) { continue }
+      sides = [(room, neighbor), (neighbor, room)]
+      open_count = sides.count(side => @open_sides.get(side) == true)
+      if party.rooms.has(neighbor) or open_count == 0 { continue }
       holdups.push(
         json.object()
-          .put("reason", "open_door")
+          .put("reason", if open_count == 2 { "open_door" } else { "unlocked_door" })
           .put("room", room)
           .put("leads_to", neighbor)
           .finish()
@@ -136,7 +138,6 @@ fn Model.door_job(self, room: Text, neighbor: Text) -> (Action, Purpose)? {
   }
 
   if not is_side_open { return none }
-  if not @is_open(room, neighbor) { return (:lock, Purpose { kind: :routine }) }
   if @is_occupied(room) or @is_occupied(neighbor) { return (:lock, Purpose { kind: :urgent }) }
   (:lock, @first_to_wait(rooms => rooms.has(room) != rooms.has(neighbor)))
 }

@@ -42,10 +42,10 @@ proof fn new_walks_stay_in_one_suite(before: Hotel, jobs: [Job], after: Hotel, w
   }
 }
 
-// A guest, or a job from an old list, may still open a door between two parties. The next list has
-// both of its sides locked, ahead of any routine work.
+// A guest, or a job from an old list, may still open a side of a door between two parties. The next
+// list has it locked ahead of any routine work, whatever the other side's position.
 pub proof fn a_door_between_parties_is_locked_again(hotel: Hotel, room: Text, neighbor: Text) {
-  require hotel.is_passable(room, neighbor), hotel.party(room) != hotel.party(neighbor)
+  require hotel.side(room, neighbor) == :open, hotel.party(room) != hotel.party(neighbor)
   claim any job in plan(hotel) {
     job.action == :lock
       and job.room == room

@@ -11,6 +11,13 @@ pub proof fn no_stranger_can_walk_in(booked: Suite, hotel: Hotel, inside: Text, 
   prove spaces.is_sealed(hotel, booked.rooms.keys(), (from, to) => hotel.is_passable(from, to))
 }
 
+// A guest can unlock their own side of a door, so it takes both sides to keep two rooms apart.
+pub proof fn every_door_out_is_locked_twice(booked: Suite, hotel: Hotel, room: Text, other: Text) {
+  require booked.is_ready(hotel), booked.rooms.has(room), not booked.rooms.has(other)
+  require hotel.has_door(room, other)
+  claim hotel.side(room, other) == :locked and hotel.side(other, room) != :open
+}
+
 pub proof fn no_room_is_released_twice(one: Suite, other: Suite, hotel: Hotel) {
   require one.is_ready(hotel), other.is_ready(hotel), one.party != other.party
   claim every room in one.rooms { not other.rooms.has(room) }
