@@ -2,10 +2,9 @@
 
 ## Open questions
 - **Does "no job ever joins two parties" cover a list that has gone out of date?** Not today, since the service can't recall a list that has been fetched. If the desk then splits a party in two, or gives one of its rooms to an earlier arrival such as a walk-in, the old jobs to open the door between them would join them, even after guests have checked in. Those reports are treated like any other open door between two parties (below). Fetching the list again before opening a door narrows the gap. To close it, a housekeeper would have to claim a door job, and rebookings and check-ins of those rooms would wait for it.
-- **Does a door with only one side open hold up a suite?** Not today: the spec says that it isn't passable, so it isn't an open door. Its open side still gets a job to lock it, but after the jobs for every arrival, however distant, even if guests are in both rooms. Until then, a guest behind the locked side could unlock it and walk through. If that matters, release should wait for both sides, or that job should be urgent beside an occupied room.
 
 ## What must always hold
-1. No suite is released, and nobody is checked in, until all its rooms are clean and joined and no open door leads outside it.
+1. No suite is released, and nobody is checked in, until all its rooms are clean and joined, and every door that leads outside it is locked on both sides.
 2. Rooms count as joined only through doors with both sides open, however long the chain.
 3. No job joins two different parties' rooms, whichever of the listed jobs are done, and in whatever order.
 4. Nobody is given a room that another party is still in.
@@ -21,7 +20,7 @@
 - A release isn't final until check-in. A later report, or an earlier booking of one of its rooms, holds the suite up again.
 - A report that joins two parties is accepted, since refusing it wouldn't shut the door. Both sides get a job to lock them.
 - A side of a door that's shut but not locked is reported as `open`.
-- A party's doors get no job to open them while an open door leads out of its rooms, or if their rooms are already joined another way.
+- A party's doors get no job to open them while a door out of its rooms has both sides open, or if their rooms are already joined another way.
 - There's no job to clean an occupied room, to open a door for guests who have checked in, or to lock a door between two rooms that nobody holds.
 - A job belongs to the housekeeper of the room that it's done in. If the room has none, it's only on the whole list. Any housekeeper may report on any room.
 - One arrival's jobs go lock, clean, open. Parties that arrive together are served in the order that they were entered.

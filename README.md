@@ -53,21 +53,21 @@ An account's role is `housekeeper`, `front_desk` or `manager`. A manager may use
 | | `POST`, `DELETE /accounts/:id/token` | Replaces or revokes an account's token |
 | Anyone | `GET /healthz` | Says if the server is up, without asking the database |
 
-A job's `action` is `lock`, `clean` or `open`, and it leaves the list when its result is reported. The `kind` of its `purpose` sets its place: `urgent` if an open door leads out of an occupied room, then `arrival` by the time of the arrival that waits for it, and then `routine`. **Fetch the list again before opening a door,** since a rebooking or a report may have withdrawn that job.
+A job's `action` is `lock`, `clean` or `open`, and it leaves the list when its result is reported. The `kind` of its `purpose` sets its place: `urgent` if it locks either side of a door out of an occupied room, then `arrival` by the time of the arrival that waits for it, and then `routine`. **Fetch the list again before opening a door,** since a rebooking or a report may have withdrawn that job.
 
-A holdup's `reason` is `occupied` or `reserved` (another party is in the room, or is due there first), `dirty`, `open_door` or `not_joined`.
+A holdup's `reason` is `occupied` or `reserved` (another party is in the room, or is due there first), `dirty`, `open_door` or `unlocked_door` (a door out of the suite has both sides open, or just one), or `not_joined`.
 
 Accounts, rooms, parties and suites come in pages, so pass a reply's `next` as `?after=`. A write that's sent again with the same `Idempotency-Key` header is only done once, apart from replacing a token.
 
 ## What's proved, and what's tested
 Proved, for any hotel once it has been read from the database:
-- **Release.** A party that's due is shown as released, and is moved in when the desk asks, exactly when it holds all its saved rooms, they're clean and joined, and no open door leads outside them. No chain of open doors then leads in from anyone else's room, and none of those rooms is released to another party. A suite's rooms and their neighbors give the same verdict as the whole hotel.
+- **Release.** A party that's due is shown as released, and is moved in when the desk asks, exactly when it holds all its saved rooms, they're clean and joined, and every door that leads outside them is locked on both sides. No chain of open doors then leads in from anyone else's room, and none of those rooms is released to another party. A suite's rooms and their neighbors give the same verdict as the whole hotel.
 - **Holdups.** A suite that's held up says why. Each holdup is true of the room, door, party or parts that it names, and none is left out.
 - **Spaces.** A door with either side locked isn't passable. Each room is in one space, with just the rooms that a guest could walk to from it.
 - **Jobs.** `/jobs` lists exactly the jobs that are due by the rules in NOTES.md, each with its purpose and its room's housekeeper, in the order above. `/jobs/mine` lists exactly the caller's, in that order too.
 - **Earlier arrivals first.** A job that a suite is waiting for is never listed after one for a later arrival, if each room's holder was chosen rightly. No job names a party whose suite is ready.
 - **The jobs are enough.** Once a party holds all its rooms, and they connect, doing one whole list and then the next releases its suite, if nothing else changes meanwhile.
-- **No job joins two parties.** Whichever jobs on one list are done, they make no new way from one party's room to another's. **That doesn't cover a list that has gone out of date.** But whatever opens a door between two parties, both of its sides get a job to lock them, and neither suite is released while it's open.
+- **No job joins two parties.** Whichever jobs on one list are done, they make no new way from one party's room to another's. **That doesn't cover a list that has gone out of date.** But whatever opens a side of a door between two parties, it gets a job to lock it, ahead of routine work, and neither suite is released while it's open.
 - **Bookings.** Entering or rebooking a party books that party each room that the desk asked for and it didn't have, and no other. It's refused unless the rooms asked for connect, and adds none for guests who have checked in. Dropping the rooms that a party gives up is only tested.
 
 Proved of every route: before it writes, it confirms its caller's token in the same transaction. That covers the four library calls that the program writes with, which src/main.stet lists.

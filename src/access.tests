@@ -37,6 +37,7 @@ fn set_up_staff(name: Str) -> Customer {
 
   _ = connect(first, second, :open)
   _ = set_side(housekeeper, first, second, :locked)
+  _ = set_side(housekeeper, second, first, :locked)
   _ = housekeeper.get("/rooms/{first}/doors")
   staying = enter(desk, "{name} staying", [first]).int_at("id")
   expect desk.post("/parties/{staying}/check-in", "").status() == 204

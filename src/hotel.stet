@@ -41,6 +41,19 @@ pub fn Hotel.open_neighbors(self, room: Str) -> List<Text> {
   found.doors.keys().filter(neighbor => @is_passable(room, neighbor))
 }
 
+// A guest can unlock their own side, so a door only keeps them out once both sides are locked.
+pub fn Hotel.is_unlocked(self, room: Str, neighbor: Str) -> Bool {
+  @has_door(room, neighbor) and (@side(room, neighbor) == :open or @side(neighbor, room) == :open)
+}
+
+// Returns the rooms behind the doors that have either side open.
+pub fn Hotel.unlocked_neighbors(self, room: Str) -> List<Text> {
+  claim every neighbor: Text { result.has(neighbor) == @is_unlocked(room, neighbor) }
+
+  found = @rooms.get(room) else return []
+  found.doors.keys().filter(neighbor => @is_unlocked(room, neighbor))
+}
+
 pub fn Hotel.holder(self, room: Str) -> Holder? { (try @rooms.get(room)).holder }
 
 // Returns the id of the party that holds the room.

@@ -11,7 +11,7 @@ part proofs/jobs
 pub type Action = lock | clean | open
 
 pub type Purpose =
-  | urgent            // An open door leads out of a suite that has guests in it.
+  | urgent            // A door out of a suite that has guests in it is open, on either side.
   | arrival(Arrival)  // This party's suite is waiting for the job.
   | routine           // No suite is waiting for it.
 
@@ -146,7 +146,6 @@ spec fn needs_locking(hotel: Hotel, room: Text, neighbor: Text, purpose: Purpose
 }
 
 spec fn is_purpose_of_locking(hotel: Hotel, room: Str, neighbor: Str, purpose: Purpose) -> Bool {
-  if not hotel.is_passable(room, neighbor) { return purpose == :routine }
   if hotel.is_occupied(room) or hotel.is_occupied(neighbor) { return purpose == :urgent }
   (near, far) = (hotel.holder(room), hotel.holder(neighbor))
   (purpose.names(near) or purpose.names(far))
@@ -194,7 +193,6 @@ fn purpose_of_locking(hotel: Hotel, room: Str, neighbor: Str) -> Purpose {
     is_purpose_of_locking(hotel, room, neighbor, result)
   }
 
-  if not hotel.is_passable(room, neighbor) { return :routine }
   holders = [room, neighbor].filter_map(number => hotel.holder(number))
   if holders.any(holder => holder.is_checked_in) { return :urgent }
   arrival_of(holders.min_by(holder => (holder.arrives_at, holder.party)) else return :routine)

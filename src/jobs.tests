@@ -36,7 +36,7 @@ test "a door isn't opened while there's a way on to a stranger, even through an 
   expect listed(hotel) == "lock 2>3, lock 3>2, lock 3>4, lock 4>3"
 
   sample.connect(edit hotel, "2", "3", :locked, :open)
-  expect listed(hotel) == "open 1>2, open 2>1, lock 3>4, lock 4>3, lock 3>2"
+  expect listed(hotel) == "lock 3>2, open 1>2, open 2>1, lock 3>4, lock 4>3"
 }
 
 test "an open door out of an occupied room comes before any arrival" {

@@ -92,11 +92,10 @@ test "when a booking races the removal of a door between its rooms, just one of 
   })
 }
 
-test "a door that opens during a check-in either stops it, or gets urgent jobs to lock it" {
+test "a door that opens during a check-in either stops it, or gets an urgent job to lock it" {
   set_time_limit(120s)
   with_server(() => {
-    add_corridor(2, :open)
-    _ = set_side(admin(), "2", "1", :locked)
+    add_corridor(2, :locked)
     _ = clean(admin(), "1")
     id = enter(admin(), "Okafor", ["1"]).int_at("id")
     (checked_in, reported) = simulate(
@@ -108,11 +107,11 @@ test "a door that opens during a check-in either stops it, or gets urgent jobs t
     suite = admin().get("/suites/{id}")
     if suite.text_at("status") == "checked_in" {
       expect checked_in.status() == 204
-      expect door_jobs() == ["urgent lock 1>2", "urgent lock 2>1"]
+      expect door_jobs() == ["urgent lock 2>1"]
     } else {
       expect checked_in.text_at("code") == "not_released"
-      expect suite.json_at("holdups") == `[{"reason":"open_door","room":"1","leads_to":"2"}]`
-      expect door_jobs() == ["arrival lock 1>2", "arrival lock 2>1"]
+      expect suite.json_at("holdups") == `[{"reason":"unlocked_door","room":"1","leads_to":"2"}]`
+      expect door_jobs() == ["arrival lock 2>1"]
     }
   })
 }

@@ -53,6 +53,9 @@ test "a party only checks in to a released suite" {
     expect depart(id).text_at("code") == "not_checked_in"
 
     _ = set_side(admin(), "2", "1", :locked)
+    expect arrive(id).text_at("code") == "not_released"
+
+    _ = set_side(admin(), "1", "2", :locked)
     expect arrive(id).status() == 204
     expect arrive(id).text_at("code") == "checked_in"
     expect admin().delete("/parties/{id}").text_at("code") == "checked_in"

@@ -11,8 +11,8 @@ test "any set of rooms is loaded with its neighbors, just as they are in the who
   with_server(() => {
     add_corridor(6, :open)
     expect connect("2", "4", :locked).status() == 204
-    for neighbor in ["4", "6"] {
-      expect set_side(admin(), "5", neighbor, :locked).status() == 204
+    for (room, neighbor) in [("5", "4"), ("5", "6"), ("6", "5")] {
+      expect set_side(admin(), room, neighbor, :locked).status() == 204
     }
 
     for room in ["2", "6"] { expect clean(admin(), room).status() == 204 }

@@ -11,7 +11,8 @@ pub type Holdup =
   | occupied(TakenRoom)
   | reserved(TakenRoom)
   | dirty(DirtyRoom)
-  | open_door(WayOut)
+  | open_door(WayOut)      // Both sides are open.
+  | unlocked_door(WayOut)  // Just one side is.
   | not_joined(Parts)
 
 pub Holdup is Json { tag = :member("reason") }
@@ -31,7 +32,7 @@ pub fn Suite.holdups(self, hotel: Hotel) -> List<Holdup> {
   holdups
 }
 
-// The spec's rule for releasing a suite.
+// The rule for releasing a suite.
 pub spec fn Suite.is_ready(self, hotel: Hotel) -> Bool {
   @is_own_and_clean(hotel) and @is_shut_off(hotel) and @is_one_space(hotel)
 }
@@ -49,7 +50,10 @@ spec fn Suite.is_held_up_by(self, hotel: Hotel, holdup: Holdup) -> Bool {
     :occupied(taken) => @waits_for(hotel, taken) and hotel.is_occupied(taken.room)
     :reserved(taken) => @waits_for(hotel, taken) and not hotel.is_occupied(taken.room)
     :dirty(dirty) => @rooms.has(dirty.room) and hotel.is_dirty(dirty.room)
-    :open_door(way) => @is_way_out(hotel, way.room, way.leads_to)
+    :open_door(way) =>
+      @is_way_out(hotel, way.room, way.leads_to) and hotel.is_passable(way.room, way.leads_to)
+    :unlocked_door(way) =>
+      @is_way_out(hotel, way.room, way.leads_to) and not hotel.is_passable(way.room, way.leads_to)
     :not_joined(split) => split.parts.size > 1 and @falls_into(hotel, split.parts)
   }
 }
@@ -59,7 +63,7 @@ spec fn Suite.waits_for(self, hotel: Hotel, taken: TakenRoom) -> Bool {
 }
 
 pub spec fn Suite.is_way_out(self, hotel: Hotel, room: Str, neighbor: Str) -> Bool {
-  @rooms.has(room) and not @rooms.has(neighbor) and hotel.is_passable(room, neighbor)
+  @rooms.has(room) and not @rooms.has(neighbor) and hotel.is_unlocked(room, neighbor)
 }
 
 // Each of the suite's rooms is in one part, along with just those that it's joined to.
@@ -85,7 +89,10 @@ spec fn Suite.names_state_of(self, hotel: Hotel, room: Text, holdups: [Holdup]) 
 
 spec fn Suite.names_ways_out_of(self, hotel: Hotel, room: Text, holdups: [Holdup]) -> Bool {
   every leads_to: Text {
-    if @is_way_out(hotel, room, leads_to) { holdups.has(:open_door(WayOut { room, leads_to })) }
+    way = WayOut { room, leads_to }
+    if @is_way_out(hotel, room, leads_to) {
+      holdups.has(:open_door(way)) or holdups.has(:unlocked_door(way))
+    }
   }
 }
 
@@ -118,7 +125,7 @@ fn Suite.room_holdups(self, hotel: Hotel) -> List<Holdup> {
 pub spec fn Suite.is_shut_off(self, hotel: Hotel) -> Bool {
   every room in @rooms {
     every neighbor: Text {
-      if hotel.is_passable(room, neighbor) { @rooms.has(neighbor) }
+      if hotel.is_unlocked(room, neighbor) { @rooms.has(neighbor) }
     }
   }
 }
@@ -130,11 +137,15 @@ fn Suite.door_holdups(self, hotel: Hotel) -> List<Holdup> {
 
   var holdups = List<Holdup>()
   for room in @rooms {
-    outside = hotel.open_neighbors(room).filter(neighbor => not @rooms.has(neighbor))
-    holdups += outside.map(leads_to => Holdup.open_door(WayOut { room, leads_to }))
+    outside = hotel.unlocked_neighbors(room).filter(neighbor => not @rooms.has(neighbor))
+    holdups += outside.map(leads_to => door_holdup(hotel, WayOut { room, leads_to }))
   }
 
   holdups
+}
+
+fn door_holdup(hotel: Hotel, way: WayOut) -> Holdup {
+  if hotel.is_passable(way.room, way.leads_to) { :open_door(way) } else { :unlocked_door(way) }
 }
 
 pub fn Suite.is_way_within(self, hotel: Hotel, from: Str, to: Str) -> Bool {

@@ -16,11 +16,11 @@ expect holdups_in("|==|", ["2", "3", "4"]) == []
 expect holdups_in("||", ["2"]) == []
 expect holdups_in("==", ["1", "2"]) == [:open_door(WayOut { room: "2", leads_to: "3" })]
 
-test "a door with one side open neither joins a suite nor leads out of it" {
+test "a door with one side open doesn't join a suite, and holds up one that it leads out of" {
   door = each("<", ">")
   expect holdups_in("={door}", ["1", "2", "3"])
     == [:not_joined(Parts { parts: [["1", "2"], ["3"]] })]
-  expect holdups_in("={door}", ["1", "2"]) == []
+  expect holdups_in("={door}", ["1", "2"]) == [:unlocked_door(WayOut { room: "2", leads_to: "3" })]
 }
 
 test "a ring of rooms is joined with one of its doors locked" {
@@ -48,7 +48,7 @@ test "rooms can't be joined through a room that isn't one of them" {
   expect not can_be_joined(corridor("=="), suite_of(["1", "3"]).rooms)
 }
 
-test "a clean suite is released just when a guest could walk to its rooms and no others" (
+test "a clean suite is released just when its rooms are one space, and are locked off" (
   doors: [Door; 10],
 ) {
   var hotel = sample.five_rooms(doors)
@@ -59,6 +59,10 @@ test "a clean suite is released just when a guest could walk to its rooms and no
     rooms = numbers[..size]
     hold(edit hotel, 1, rooms)
     is_one_space = numbers.all(room => joined.has(("1", room)) == rooms.has(room))
-    expect suite_of(rooms).holdups(hotel).is_empty() == is_one_space
+    is_locked_off = hotel.rooms.all((number, room) => room.doors.all((neighbor, position) => {
+      position == :locked or rooms.has(number) == rooms.has(neighbor)
+    }))
+
+    expect suite_of(rooms).holdups(hotel).is_empty() == (is_one_space and is_locked_off)
   }
 }

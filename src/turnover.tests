@@ -42,6 +42,7 @@ test "a suite says what holds it up, and is released only for as long as nothing
 
     _ = clean(ana, "1")
     _ = set_side(ana, "2", "3", :locked)
+    _ = set_side(ana, "3", "2", :locked)
     _ = set_side(ana, "1", "2", :open)
     expect ana.get(path).text_at("status") == "released"
 
@@ -137,11 +138,11 @@ test "an old job that joins the halves of a split party gets the door locked aga
     // The first of the old jobs joins nothing by itself.
     expect set_side(admin(), "1", "2", :open).status() == 204
     expect admin().get("/spaces").json_at("spaces") == `[["1"],["2"]]`
-    expect door_jobs() == ["routine lock 1>2"]
+    kind = if guests_inside > 0 { "urgent" } else { "arrival" }
+    expect door_jobs() == ["{kind} lock 1>2"]
 
     expect set_side(admin(), "2", "1", :open).status() == 204
     expect admin().get("/spaces").json_at("spaces") == `[["1","2"]]`
-    kind = if guests_inside > 0 { "urgent" } else { "arrival" }
     expect door_jobs() == ["{kind} lock 1>2", "{kind} lock 2>1"]
     for party in parties[guests_inside..] {
       expect admin().get("/suites/{party}").text_at("holdups.0.reason") == "open_door"
@@ -149,7 +150,8 @@ test "an old job that joins the halves of a split party gets the door locked aga
     }
 
     expect set_side(admin(), "1", "2", :locked).status() == 204
-    expect door_jobs() == ["routine lock 2>1"]
+    expect door_jobs() == ["{kind} lock 2>1"]
+    expect set_side(admin(), "2", "1", :locked).status() == 204
     for party in parties[guests_inside..] { expect arrive(party).status() == 204 }
   })
 }

@@ -99,6 +99,10 @@ spec fn Job.helps(self, hotel: Hotel, booked: Suite) -> Bool {
 // A job never gets its place from a party that has nothing to wait for.
 pub proof fn no_job_names_a_ready_suite(hotel: Hotel, booked: Suite) {
   require has_its_turn(hotel, booked), booked.is_ready(hotel)
+  require every room: Text, neighbor: Text {  // The database sees to this.
+    hotel.has_door(room, neighbor) == hotel.has_door(neighbor, room)
+  }
+
   claim every job in plan(hotel) {
     not (job.purpose is :arrival(arrival) and arrival.party == booked.party)
   }
@@ -211,10 +215,11 @@ proof fn one_list_cleans_and_shuts_off(booked: Suite, before: Hotel, jobs: [Job]
 
   prove every room: Text, neighbor: Text {
     if booked.rooms.has(room) and not booked.rooms.has(neighbor) {
-      after.side(room, neighbor) != :open
+      after.side(room, neighbor) != :open and after.side(neighbor, room) != :open
     }
   } by {
     when_to_lock(before, jobs, room, neighbor)
+    when_to_lock(before, jobs, neighbor, room)
   }
 }
 

@@ -36,6 +36,7 @@ pub proof fn the_neighbors_are_enough(booked: Suite, whole: Hotel, near: Hotel) 
   prove every room: Text, neighbor: Text {
     if booked.rooms.has(room) {
       near.is_passable(room, neighbor) == whole.is_passable(room, neighbor)
+        and near.is_unlocked(room, neighbor) == whole.is_unlocked(room, neighbor)
     }
   }
 
