@@ -65,6 +65,10 @@ pub fn set_side(client: TestClient, room: Str, neighbor: Str, position: Position
   client.put("/rooms/{room}/doors/{neighbor}", json.object().put("position", position).finish())
 }
 
+pub fn claim_side(client: TestClient, room: Str, neighbor: Str) -> Reply {
+  client.post("/rooms/{room}/doors/{neighbor}/claim", "")
+}
+
 pub fn entry(name: Str, rooms: [Str], hour: Int = 15) -> Text {
   arrives_at = "2027-03-01T{hour.zero_pad(2)}:00:00Z"
   json.object().put("name", name).put("arrives_at", arrives_at).put("rooms", rooms).finish()
