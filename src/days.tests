@@ -2,14 +2,27 @@
 import json
 import keys { KeyChecks }
 import random { Rng }
-import server/scenarios { TestClient, kill, start }
+import server/scenarios { Reply, TestClient, kill, start }
 import ./model { Guests, Job, Model }
 import ./scene {
-  add_room, admin, arrive, connect, depart, entry, hire, jobs_at, set_side, with_server,
+  add_room, admin, arrive, claim_side, connect, depart, entry, hire, jobs_at, set_side, with_server,
 }
 
 with scenarios
 with Keys, KeyChecks = scene.fake_keys()
+
+data Worker { id: Int, client: TestClient }
+
+const admin_id = 1
+const ana_id = 2
+const bo_id = 3
+
+fn manager() -> Worker { Worker { id: admin_id, client: admin() } }
+
+fn housekeeper(name: Str) -> Worker {
+  (id, client) = hire(name, :housekeeper)
+  Worker { id, client }
+}
 
 // ## Each of these makes a change in both, and expects the model's status from the server
 
@@ -54,10 +67,37 @@ fn Model.remove_door(edit self, room: Text, neighbor: Text) {
   }
 }
 
-fn Model.report_side(edit self, room: Text, neighbor: Text, is_open: Bool) {
+fn Model.report_side(edit self, room: Text, neighbor: Text, is_open: Bool, worker: Worker) {
   status = if @has_door(room, neighbor) { 204 } else { 404 }
-  expect set_side(admin(), room, neighbor, if is_open { :open } else { :locked }).status() == status
-  if status == 204 { @open_sides[(room, neighbor)] = is_open }
+  reply = set_side(worker.client, room, neighbor, if is_open { :open } else { :locked })
+  expect reply.status() == status
+  if status != 204 { return }
+  @open_sides[(room, neighbor)] = is_open
+  if worker.id == admin_id or @claimants.get((room, neighbor)) == worker.id {
+    _ = @claimants.swap_remove((room, neighbor))
+  }
+}
+
+fn Model.claim_side(edit self, room: Text, neighbor: Text, worker: Worker) {
+  reply = claim_side(worker.client, room, neighbor)
+  if not @has_door(room, neighbor) {
+    expect reply.status() == 404
+  } else if not sides_to_open(@jobs()).has((room, neighbor)) {
+    expect_conflict(reply, "job_withdrawn")
+  } else if @claimants.get((room, neighbor)) is some(claimant) and claimant != worker.id {
+    expect_conflict(reply, "door_claimed")
+  } else {
+    expect reply.status() == 204
+    @claimants[(room, neighbor)] = worker.id
+  }
+}
+
+fn sides_to_open(jobs: [Job]) -> List<(Text, Text)> {
+  jobs.filter(job => job.action == :open).filter_map(job => (job.room, try job.door_to))
+}
+
+fn expect_conflict(reply: Reply, code: Str) {
+  expect reply.status() == 409 and reply.text_at("code") == code
 }
 
 fn Model.report_cleaning(edit self, room: Text, is_clean: Bool) {
@@ -75,8 +115,12 @@ fn entry_for(rooms: Set<Text>, hour: Int) -> Text {
 
 fn Model.book(edit self, rooms: Set<Text>, hour: Int) {
   reply = admin().post("/parties", entry_for(rooms, hour))
-  expect reply.status() == if @is_suite(rooms) { 201 } else { 400 }
-  if @is_suite(rooms) {
+  if not @is_suite(rooms) {
+    expect reply.status() == 400
+  } else if @breaks_a_claim(@parties + [Guests { id: Int.max_value(), rooms, hour }]) {
+    expect_conflict(reply, "door_claimed")
+  } else {
+    expect reply.status() == 201
     @parties.push(Guests { id: reply.int_at("id"), rooms, hour })
   }
 }
@@ -84,19 +128,24 @@ fn Model.book(edit self, rooms: Set<Text>, hour: Int) {
 fn Model.rebook(edit self, party: Guests, rooms: Set<Text>, hour: Int) {
   adds_to_a_stay = party.is_in and not party.rooms.has_all(rooms)
   status = if not @is_suite(rooms) { 400 } else if adds_to_a_stay { 409 } else { 204 }
-  expect admin().put("/parties/{party.id}", entry_for(rooms, hour)).status() == status
+  rebooked = @without(party) + [Guests { ..party, rooms, hour }]
+  reply = admin().put("/parties/{party.id}", entry_for(rooms, hour))
+  if status == 204 and @breaks_a_claim(rebooked) { return expect_conflict(reply, "door_claimed") }
+  expect reply.status() == status
   if status != 204 { return }
   if party.is_in {
     @clean_rooms = @clean_rooms.difference(party.rooms.difference(rooms))
   }
 
-  @forget(party)
-  @parties.push(Guests { ..party, rooms, hour })
+  @parties = rebooked
 }
 
 fn Model.cancel(edit self, party: Guests) {
-  expect admin().delete("/parties/{party.id}").status() == if party.is_in { 409 } else { 204 }
-  if not party.is_in { @forget(party) }
+  reply = admin().delete("/parties/{party.id}")
+  if party.is_in { return expect_conflict(reply, "checked_in") }
+  if @breaks_a_claim(@without(party)) { return expect_conflict(reply, "door_claimed") }
+  expect reply.status() == 204
+  @parties = @without(party)
 }
 
 fn Model.check_in(edit self, party: Guests) {
@@ -104,35 +153,40 @@ fn Model.check_in(edit self, party: Guests) {
   expect arrive(party.id).status() == status
   if status != 204 { return }
   @clean_rooms = @clean_rooms.difference(party.rooms)
-  @forget(party)
-  @parties.push(Guests { ..party, is_in: true })
+  @parties = @without(party) + [Guests { ..party, is_in: true }]
 }
 
 fn Model.check_out(edit self, party: Guests) {
-  expect depart(party.id).status() == if party.is_in { 204 } else { 409 }
-  if not party.is_in { return }
+  reply = depart(party.id)
+  if not party.is_in { return expect_conflict(reply, "not_checked_in") }
+  if @breaks_a_claim(@without(party)) { return expect_conflict(reply, "door_claimed") }
+  expect reply.status() == 204
   @clean_rooms = @clean_rooms.difference(party.rooms)
-  @forget(party)
+  @parties = @without(party)
 }
 
-fn Model.forget(edit self, party: Guests) { @parties.retain(other => other.id != party.id) }
+fn Model.without(self, party: Guests) -> List<Guests> {
+  @parties.filter(other => other.id != party.id)
+}
 
-fn Model.do_jobs(edit self, jobs: [Job]) {
+fn Model.do_jobs(edit self, jobs: [Job], worker: Worker) {
   for job in jobs {
     match job.door_to {
-      some(neighbor) => @report_side(job.room, neighbor, job.action == :open)
+      some(neighbor) => @report_side(job.room, neighbor, job.action == :open, worker)
       none => @report_cleaning(job.room, true)
     }
   }
 }
 
 // The first list of jobs locks and cleans, and the second opens.
-fn Model.turn_over(edit self) {
-  for _ in 0..2 { @do_jobs(jobs_at(admin(), "/jobs")) }
+fn Model.turn_over(edit self, worker: Worker) {
+  for _ in 0..2 { @do_jobs(jobs_at(admin(), "/jobs"), worker) }
   for party in @by_arrival() { @check_in(party) }
 }
 
 // ## Comparing
+
+data Door is json.Json { to: Text, claimed_by: Int? }
 
 fn expect_jobs(listed: [Job], wanted: [Job]) {
   expect listed.map(job => json.encode(job)).sorted()
@@ -150,6 +204,14 @@ fn Model.expect_agreement(self, ana: TestClient) {
     expect rooms.json_at("items.{index}.is_clean") == "{@clean_rooms.has(room)}"
   }
 
+  for (room, neighbor), claimant in @claimants {
+    doors = json.decode<List<Door>>(ana.get("/rooms/{room}/doors").json_at("doors"))
+    expect doors.first_where(door => door.to == neighbor)?.claimed_by == claimant
+
+    // The claimant may unlock the door at any moment.
+    expect @holder(room) is some(party) and @holder(neighbor) == party
+  }
+
   suites = ana.get("/suites")
   expect suites.int_at("items.size") == @parties.size
   for index, party in @by_arrival() {
@@ -164,8 +226,6 @@ fn Model.expect_agreement(self, ana: TestClient) {
 
 // ## Generated days
 
-const ana_id = 2
-const bo_id = 3
 const numbers: List<Text> = ["1", "2", "3", "4", "5"]
 
 type Step =
@@ -175,6 +235,8 @@ type Step =
   | remove_door
   | report_side
   | open_door
+  | claim_side
+  | report_claimed_side
   | report_cleaning
   | book
   | rebook
@@ -188,33 +250,65 @@ type Step =
   | crash
 
 // The commoner steps are listed again, so that the hotel fills up.
-const steps: List<Step> = Step.all + [:book, :book, :book, :add_door, :report_side, :turn_over]
+const any_steps: List<Step> =
+  Step.all + [:book, :book, :book, :add_door, :report_side, :claim_side, :turn_over]
+
+const steps_around_claims: List<Step> = [
+  :claim_side,
+  :claim_side,
+  :report_claimed_side,
+  :report_side,
+  :turn_over,
+  :book,
+  :book,
+  :rebook,
+  :rebook,
+  :give_up_a_room,
+  :cancel,
+  :check_out,
+]
 
 fn pick<T: Copy>(edit rng: Rng, choices: [T]) -> T { choices[rng.below(choices.size)] }
 
 // Each step is about a door and a party that exist, if it can be, since refusals show little.
-fn Model.take_step(edit self, edit rng: Rng, edit old_list: List<Job>) {
+fn Model.take_step(
+  edit self,
+  steps: [Step],
+  staff: [Worker],
+  edit rng: Rng,
+  edit old_list: List<Job>,
+) {
   (room, other) = (pick(edit rng, numbers), pick(edit rng, numbers))
   (near, far) = pick(edit rng, @open_sides.keys() + [(room, other)])
   rooms = Set<Text>.of([near, far, room, other][..1 + rng.below(4)])
   hour = 14 + rng.below(3)
   is_so = rng.below(2) == 0
   chosen = copy rng.choice(@parties)
+  worker = pick(edit rng, staff)
 
   match (pick(edit rng, steps), chosen) {
     (:put_room, _) => @put_room(room, pick(edit rng, [none, some(ana_id), some(bo_id)]))
     (:remove_room, _) => @remove_room(room)
     (:add_door, _) => @add_door(room, other, is_so)
     (:remove_door, _) => @remove_door(near, far)
-    (:report_side, _) => @report_side(near, far, is_so)
+    (:report_side, _) => @report_side(near, far, is_so, worker)
     (:open_door, _) => {
-      @report_side(near, far, true)
-      @report_side(far, near, true)
+      @report_side(near, far, true, worker)
+      @report_side(far, near, true, worker)
+    }
+    (:claim_side, _) => {
+      listed = sides_to_open(@jobs())
+      (from, to) = pick(edit rng, listed + listed + sides_to_open(old_list) + [(near, far)])
+      @claim_side(from, to, worker)
+    }
+    (:report_claimed_side, _) => {
+      (from, to) = pick(edit rng, @claimants.keys() + [(near, far)])
+      @report_side(from, to, is_so, worker)
     }
     (:report_cleaning, _) => @report_cleaning(room, is_so)
-    (:do_first_job, _) => @do_jobs(jobs_at(admin(), "/jobs").first_items(1))
-    (:do_old_list, _) => @do_jobs(replace(edit old_list, jobs_at(admin(), "/jobs")))
-    (:turn_over, _) => @turn_over()
+    (:do_first_job, _) => @do_jobs(jobs_at(admin(), "/jobs").first_items(1), worker)
+    (:do_old_list, _) => @do_jobs(replace(edit old_list, jobs_at(admin(), "/jobs")), worker)
+    (:turn_over, _) => @turn_over(worker)
     (:crash, _) => {
       kill()
       start([])
@@ -231,30 +325,52 @@ fn Model.take_step(edit self, edit rng: Rng, edit old_list: List<Job>) {
   }
 }
 
+// Returns a ring of three rooms, with a fourth off one corner and a fifth by itself.
+fn set_up_hotel(edit rng: Rng, has_open_doors: Bool) -> Model {
+  var model = Model {}
+  for room in numbers { model.put_room(room, pick(edit rng, [ana_id, bo_id])) }
+  for (room, neighbor) in [("1", "2"), ("2", "3"), ("3", "1"), ("3", "4")] {
+    model.add_door(room, neighbor, has_open_doors and rng.below(2) == 0)
+  }
+
+  model
+}
+
+// Takes some steps, and then has every party check in and out.
+fn Model.play_day(edit self, steps: [Step], staff: [Worker], edit rng: Rng) {
+  ana = staff[0].client
+  var old_list = List<Job>()
+  for _ in 0..30 {
+    @take_step(steps, staff, edit rng, edit old_list)
+    @expect_agreement(ana)
+  }
+
+  for (room, neighbor) in @claimants.keys() { @report_side(room, neighbor, true, manager()) }
+  for _ in 0..@parties.size {
+    @turn_over(manager())
+    @expect_agreement(ana)
+    for party in @by_arrival() { @check_out(party) }
+  }
+
+  expect @parties.is_empty()
+}
+
 test "the server agrees with the model, and every party gets its turn" (seed: u64) {
   set_time_limit(120s)
   with_server(() => {
-    (_, ana) = hire("ana", :housekeeper)
-    _ = hire("bo", :housekeeper)
+    staff = [housekeeper("ana"), housekeeper("bo"), manager()]
+    var rng = random.new(seed), model = set_up_hotel(edit rng, has_open_doors: true)
+    model.play_day(any_steps, staff, edit rng)
+  })
+}
 
-    // A ring of three rooms, with a fourth off one corner and a fifth by itself.
-    var model = Model {}, rng = random.new(seed), old_list = List<Job>()
-    for room in numbers { model.put_room(room, pick(edit rng, [ana_id, bo_id])) }
-    for (room, neighbor) in [("1", "2"), ("2", "3"), ("3", "1"), ("3", "4")] {
-      model.add_door(room, neighbor, rng.below(2) == 0)
-    }
-
-    for _ in 0..30 {
-      model.take_step(edit rng, edit old_list)
-      model.expect_agreement(ana)
-    }
-
-    for _ in 0..model.parties.size {
-      model.turn_over()
-      model.expect_agreement(ana)
-      for party in model.by_arrival() { model.check_out(party) }
-    }
-
-    expect model.parties.is_empty()
+test "a claimed door stays within one party's rooms, whatever the desk does" (seed: u64) {
+  set_time_limit(120s)
+  with_server(() => {
+    staff = [housekeeper("ana"), housekeeper("bo"), manager()]
+    var rng = random.new(seed), model = set_up_hotel(edit rng, has_open_doors: false)
+    model.book(Set.of(numbers[..2 + rng.below(3)]), hour: 15)
+    model.claim_side("1", "2", staff[0])
+    model.play_day(steps_around_claims, staff, edit rng)
   })
 }

@@ -9,6 +9,7 @@ pub data Model {
   clean_rooms: Set<Text> = Set(),
   open_sides: Map<(Text, Text), Bool> = Map(),  // This has both sides of every door.
   parties: List<Guests> = [],
+  claimants: Map<(Text, Text), Int> = Map(),  // The account that has claimed a side.
 }
 
 pub fn Model.rooms(self) -> List<Text> { @housekeepers.keys().sorted() }
@@ -50,12 +51,21 @@ pub fn Model.by_arrival(self) -> List<Guests> {
   @parties.sorted_by(party => (party.hour, party.id))
 }
 
-fn Model.holder(self, room: Text) -> Guests? {
+pub fn Model.holder(self, room: Text) -> Guests? {
   line = @by_arrival().filter(party => party.rooms.has(room))
   line.first_where(party => party.is_in) else line.first()
 }
 
 fn Model.is_occupied(self, room: Text) -> Bool { @holder(room)?.is_in == true }
+
+// Returns true if these bookings would cost a party a room while one of its doors is claimed.
+pub fn Model.breaks_a_claim(self, parties: List<Guests>) -> Bool {
+  changed = Model { ..self, parties }
+  @claimants.keys().any(((claimed, _)) => {
+    id = @holder(claimed)?.id
+    @rooms().any(room => @holder(room)?.id == id and changed.holder(room)?.id != id)
+  })
+}
 
 // Returns each holdup as JSON.
 pub fn Model.holdups(self, party: Guests) -> List<Text> {
