@@ -48,14 +48,14 @@ pub Desk is verbs.Caller<Login> {
 
 // A housekeeper or a manager. The front desk is left out, so that it can't release a suite by
 // reporting work that nobody has done.
-pub check Housekeeping {}
+pub check Housekeeping { pub readonly account: Int, is_manager: Bool }
 
 pub Housekeeping is verbs.Caller<Login> {
   checks = ["current token", "not front_desk"]
   fn admit(take by: SignedIn<Login>, _given: (), edit tx: Tx) -> Housekeeping {
     if by.role == Int(Role.front_desk) { fail error.forbidden() }
     confirm_token(edit tx, by)
-    Housekeeping {}
+    Housekeeping { account: by.id.account, is_manager: by.role == Int(Role.manager) }
   }
 }
 
@@ -125,6 +125,16 @@ Sides is tables.Shared { name = "door_side" }
 pub fn sides() -> sql.Rows<Sides> { Sides.rows().read_only() }
 pub fn sides_to_set_up(_: Manager) -> sql.Writable<Sides, sql.Everyone> { Sides.rows() }
 pub fn sides_to_report(_: Housekeeping) -> sql.Writable<Sides, sql.Everyone> { Sides.rows() }
+
+pub type Claims {}
+Claims is tables.Shared { name = "door_claim" }
+
+pub fn claims() -> sql.Rows<Claims> { Claims.rows().read_only() }
+
+// A housekeeper can only make or end their own claims. A manager can end anyone's.
+pub fn claims_to_change(caller: Housekeeping) -> sql.Writable<Claims, sql.Everyone> {
+  Claims.rows().restrict_to("claimant = {caller.account} or {caller.is_manager}")
+}
 
 pub type Parties {}
 Parties is tables.Shared { name = "party" }

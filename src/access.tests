@@ -7,7 +7,8 @@ import server/scenarios { anonymous, wait }
 import server/test_db
 import server/two_worlds
 import ./scene {
-  add_corridor, add_room, admin, clean, connect, enter, entry, hire, set_side, with_server,
+  add_corridor, add_room, admin, claim_side, clean, connect, enter, entry, hire, set_side,
+  with_server,
 }
 
 with scenarios
@@ -38,7 +39,11 @@ fn set_up_staff(name: Str) -> Customer {
   _ = connect(first, second, :open)
   _ = set_side(housekeeper, first, second, :locked)
   _ = set_side(housekeeper, second, first, :locked)
+  family = enter(desk, "{name} family", [first, second]).int_at("id")
+  expect claim_side(housekeeper, first, second).status() == 204
   _ = housekeeper.get("/rooms/{first}/doors")
+  _ = set_side(housekeeper, first, second, :locked)
+  expect desk.delete("/parties/{family}").status() == 204
   staying = enter(desk, "{name} staying", [first]).int_at("id")
   expect desk.post("/parties/{staying}/check-in", "").status() == 204
   expected = enter(desk, "{name} expected", [second]).int_at("id")
@@ -57,6 +62,7 @@ fn set_up_staff(name: Str) -> Customer {
       ([housekeeper], "select number, housekeeper from room"),
       ([housekeeper], "select room, neighbor from door_side"),
       ([desk], "select * from door_side"),
+      ([desk], "select * from door_claim"),
     ],
     never_sees: [([housekeeper], "select name from party")],
   }

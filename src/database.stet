@@ -66,5 +66,17 @@ pub Migrations is db.Schema {
           where booking.room = room.number and party.is_checked_in) <= 1
         """,
     ),
+    // An older build would give a claimed door's rooms away, so it must not start.
+    db.step(
+      "create_door_claim",
+      """
+        create table door_claim (
+          room text collate "C" not null,
+          neighbor text collate "C" not null,
+          claimant bigint not null references account,
+          primary key (room, neighbor),
+          foreign key (room, neighbor) references door_side)
+        """,
+    ).block_rollback(),
   ]
 }

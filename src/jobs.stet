@@ -45,6 +45,17 @@ pub fn plan_for(hotel: Hotel, housekeeper: Int) -> List<Job> {
   plan(hotel).filter(job => job.housekeeper == housekeeper)
 }
 
+// Returns true if the job to open this side is listed.
+pub fn says_to_open(hotel: Hotel, room: Text, neighbor: Text) -> Bool {
+  claim result
+    == (hotel.holder(room) is some(holder)
+      and needs_opening(hotel, room, neighbor, arrival_of(holder)))
+
+  jobs = plan(hotel)
+  proof when_to_open(hotel, jobs, room, neighbor)
+  jobs.any(job => job.action == :open and job.room == room and job.door_to == neighbor)
+}
+
 spec fn Job.is_due(self, hotel: Hotel) -> Bool {
   room = hotel.rooms.get(@room) else return false
   @housekeeper == room.housekeeper and match (@action, @door_to) {

@@ -3,8 +3,8 @@ import keys { KeyChecks }
 import tasks
 import server/scenarios
 import ./scene {
-  add_corridor, admin, arrive, clean, connect, depart, door_jobs, enter, entry, hire, set_side,
-  with_server, with_token,
+  add_corridor, admin, arrive, claim_side, clean, connect, depart, door_jobs, enter, entry, hire,
+  set_side, with_server, with_token,
 }
 
 with scenarios
@@ -135,6 +135,20 @@ test "a check-in that races the last guests' check-out never gets their room" {
   })
 }
 
+test "when two housekeepers claim one job at once, just one of them gets it" {
+  set_time_limit(120s)
+  with_server(() => {
+    staff = [hire("ana", :housekeeper), hire("ben", :housekeeper)]
+    add_corridor(2, :locked)
+    _ = enter(admin(), "Okafor", ["1", "2"])
+    replies = simulate(only: [], () => tasks.map_index(2, at => claim_side(staff[at].1, "1", "2")))
+
+    winner = if replies[0].status() == 204 { 0 } else { 1 }
+    expect replies[winner].status() == 204 and replies[1 - winner].text_at("code") == "door_claimed"
+    expect admin().get("/rooms/1/doors").int_at("doors.0.claimed_by") == staff[winner].0
+  })
+}
+
 test "a manager who renews their token as it's revoked is left without one" {
   set_time_limit(120s)
   with_server(() => {
@@ -170,6 +184,7 @@ test "a path to something that isn't there gets 404, whoever has the rooms aroun
         if (room - neighbor).abs() == 1 and max(room, neighbor) < 4 { continue }
         expect admin().delete("/rooms/{room}/doors/{neighbor}").status() == 404
         expect set_side(admin(), "{room}", "{neighbor}", :open).status() == 404
+        expect claim_side(admin(), "{room}", "{neighbor}").status() == 404
       }
     }
 

@@ -13,6 +13,16 @@ pub fn around(edit tx: Tx, numbers: Set<Text>) -> Hotel {
   load(edit tx, access.rooms().where("number = any({numbers.keys() + neighbors})"))
 }
 
+// Like `around`, for these rooms and the rest of each suite that has one of them.
+pub fn around_suites(edit tx: Tx, numbers: Set<Text>) -> Hotel {
+  booked = tx.all<Text>("""
+    select distinct room from {access.turns()} turn
+    where party in (select sharing.party from {access.turns()} sharing where sharing.room = any({numbers}))
+    """)
+
+  around(edit tx, numbers.union(Set.of(booked)))
+}
+
 pub data SideRow is Row { room: Text, neighbor: Text, position: Position }
 
 fn load(edit tx: Tx, wanted: sql.Rows<access.Rooms>) -> Hotel {
