@@ -78,5 +78,17 @@ pub Migrations is db.Schema {
           foreign key (room, neighbor) references door_side)
         """,
     ).block_rollback(),
+    db_rules.always(
+      "claimed_door_has_one_party",
+      "door_claim",
+      """
+        (select party.id from booking join party on party.id = booking.party
+          where booking.room = door_claim.room
+          order by party.is_checked_in desc, party.arrives_at, party.id limit 1)
+        = (select party.id from booking join party on party.id = booking.party
+          where booking.room = door_claim.neighbor
+          order by party.is_checked_in desc, party.arrives_at, party.id limit 1)
+        """,
+    ),
   ]
 }

@@ -1,8 +1,9 @@
 import error
 import keys { KeyChecks }
+import sql
 import server/scenarios
 import server/test_db
-import ./scene { add_corridor, with_server }
+import ./scene { add_corridor, admin, claim_side, enter, with_server }
 
 with scenarios
 with Keys, KeyChecks = scene.fake_keys()
@@ -21,6 +22,26 @@ test "the database refuses a door with only one side" {
         status: 409,
         ..,
       }
+    }
+  })
+}
+
+test "the database refuses to part the two rooms of a claimed door" {
+  with_server(() => {
+    add_corridor(3, :locked)
+    expect enter(admin(), "Okafor", ["1", "2"]).int_at("id") == 1
+    expect enter(admin(), "Silva", ["2", "3"], hour: 16).int_at("id") == 2
+    expect claim_side(admin(), "1", "2").status() == 204
+    statement: sql.Statement = match each(0..5) {
+      0 => "update party set arrives_at = '2027-01-01' where id = 2"
+      1 => "update party set is_checked_in = true where id = 2"
+      2 => "delete from booking where party = 1 and room = '1'"
+      3 => "delete from party"
+      else => "insert into door_claim values ('2', '3', 1)"
+    }
+
+    with db.Pool = db.new_pool(), db.Db = test_db.of_scene() {
+      expect db.execute(statement) fails error.Error { status: 500, .. }
     }
   })
 }
