@@ -1,7 +1,7 @@
 # Notes
 
 ## Open questions
-- **Does "no job ever joins two parties" cover a list that has gone out of date?** Not today, since the service can't recall a list that has been fetched. If the desk then splits a party in two, or gives one of its rooms to an earlier arrival such as a walk-in, the old jobs to open the door between them would join them, even after guests have checked in. Those reports are treated like any other open door between two parties (below). Fetching the list again before opening a door narrows the gap. To close it, a housekeeper would have to claim a door job, and rebookings and check-ins of those rooms would wait for it.
+- **Should the desk be told a claimant's name?** Today a `door_claimed` message gives their account id, as `claimed_by` and the jobs do, since only managers may see accounts. If several claims stand in the way, it names the first by room.
 
 ## What must always hold
 1. No suite is released, and nobody is checked in, until all its rooms are clean and joined, and every door that leads outside it is locked on both sides.
@@ -11,6 +11,7 @@
 5. A job for an earlier arrival is never listed after one for a later arrival.
 6. A suite that's held up always says why, and once its rooms are its own, doing the listed jobs releases it.
 7. Once a token has been revoked or replaced, no write with it can begin, even one whose request was already on its way. So a token can't be used to undo its own revocation.
+8. From a claim's success until it ends, the door's two rooms are held by the same party, whatever the desk does, even at the same instant.
 
 ## Other rules
 - A party's rooms must connect. The desk enters any other group as several parties.
@@ -20,6 +21,10 @@
 - A release isn't final until check-in. A later report, or an earlier booking of one of its rooms, holds the suite up again.
 - A report that joins two parties is accepted, since refusing it wouldn't shut the door. Both sides get a job to lock them.
 - A side of a door that's shut but not locked is reported as `open`.
+- A claim of a job that isn't listed gets `job_withdrawn`, even from its own claimant, whose claim still stands. They end it by reporting that side `locked`.
+- A claim keeps the rooms that its party holds at the time of each change, including any that it has gained since. A room that it has booked but is still waiting for can be given up.
+- A party may check in while a claim stands, but can't then check out or give up a room until the claim ends.
+- A change that the desk would be refused anyway gets that refusal, and not `door_claimed`.
 - A party's doors get no job to open them while a door out of its rooms has both sides open, or if their rooms are already joined another way.
 - There's no job to clean an occupied room, to open a door for guests who have checked in, or to lock a door between two rooms that nobody holds.
 - A job belongs to the housekeeper of the room that it's done in. If the room has none, it's only on the whole list. Any housekeeper may report on any room.

@@ -41,8 +41,9 @@ An account's role is `housekeeper`, `front_desk` or `manager`. A manager may use
 | All staff | `GET /jobs/mine`, `GET /jobs` | Lists the caller's jobs, or everyone's, in the order to do them |
 | | `GET /suites`, `GET /suites/:party` | Says if a suite is `held_up`, `released` or `checked_in`, and what holds it up |
 | | `GET /spaces` | Groups the rooms that open doors really join |
-| | `GET /rooms`, `GET /rooms/:room/doors` | Shows what was last reported |
+| | `GET /rooms`, `GET /rooms/:room/doors` | Shows what was last reported, and `claimed_by` if a door's `this_side` is claimed |
 | Housekeepers | `PUT /rooms/:room/cleaning` | Reports a room clean or dirty |
+| | `POST /rooms/:room/doors/:neighbor/claim` | Claims the job to open that room's side of a door |
 | | `PUT /rooms/:room/doors/:neighbor` | Reports that room's side of a door `open` or `locked` |
 | Front desk | `GET`, `POST /parties` | Lists parties, or enters one |
 | | `GET`, `PUT`, `DELETE /parties/:id` | Shows, rebooks or cancels a party |
@@ -53,11 +54,23 @@ An account's role is `housekeeper`, `front_desk` or `manager`. A manager may use
 | | `POST`, `DELETE /accounts/:id/token` | Replaces or revokes an account's token |
 | Anyone | `GET /healthz` | Says if the server is up, without asking the database |
 
-A job's `action` is `lock`, `clean` or `open`, and it leaves the list when its result is reported. The `kind` of its `purpose` sets its place: `urgent` if it locks either side of a door out of an occupied room, then `arrival` by the time of the arrival that waits for it, and then `routine`. **Fetch the list again before opening a door,** since a rebooking or a report may have withdrawn that job.
+A job's `action` is `lock`, `clean` or `open`, and it leaves the list when its result is reported. The `kind` of its `purpose` sets its place: `urgent` if it locks either side of a door out of an occupied room, then `arrival` by the time of the arrival that waits for it, and then `routine`.
 
 A holdup's `reason` is `occupied` or `reserved` (another party is in the room, or is due there first), `dirty`, `open_door` or `unlocked_door` (a door out of the suite has both sides open, or just one), or `not_joined`.
 
-Accounts, rooms, parties and suites come in pages, so pass a reply's `next` as `?after=`. A write that's sent again with the same `Idempotency-Key` header is only done once, apart from replacing a token.
+Accounts, rooms, parties and suites come in pages, so pass a reply's `next` as `?after=`. A write that's sent again with the same `Idempotency-Key` header is only done once, apart from replacing a token and claiming a job, which are answered afresh.
+
+## Opening a door
+A list can go out of date, so **claim an `open` job at the door, and unlock it only if that gets 204.** Then report it. For a job to open 101's side of the door to 102:
+
+    api POST /rooms/101/doors/102/claim
+    api PUT /rooms/101/doors/102 '{"position": "open"}'
+
+The claim gets 409 `job_withdrawn` if the job isn't on `/jobs` at that moment, or else 409 `door_claimed` if someone else has it. Repeating your own claim succeeds while the job is listed.
+
+While a claim stands, the job's party keeps every room that it holds. Entering, rebooking, canceling or checking out any party gets 409 `door_claimed` if it would take one away, and the message gives the claimed side's room and the claimant's account id. Claims change no job, space or holdup.
+
+A claim ends only when its claimant or a manager reports that side, as `open` or `locked`. Nothing tells a claimant that a manager has ended theirs, so speak to them first. Reports need no claim, since they record facts, but **a door that's opened without a claim isn't covered,** and may join two parties.
 
 ## What's proved, and what's tested
 Proved, for any hotel once it has been read from the database:
@@ -67,7 +80,8 @@ Proved, for any hotel once it has been read from the database:
 - **Jobs.** `/jobs` lists exactly the jobs that are due by the rules in NOTES.md, each with its purpose and its room's housekeeper, in the order above. `/jobs/mine` lists exactly the caller's, in that order too.
 - **Earlier arrivals first.** A job that a suite is waiting for is never listed after one for a later arrival, if each room's holder was chosen rightly. No job names a party whose suite is ready.
 - **The jobs are enough.** Once a party holds all its rooms, and they connect, doing one whole list and then the next releases its suite, if nothing else changes meanwhile.
-- **No job joins two parties.** Whichever jobs on one list are done, they make no new way from one party's room to another's. **That doesn't cover a list that has gone out of date.** But whatever opens a side of a door between two parties, it gets a job to lock it, ahead of routine work, and neither suite is released while it's open.
+- **No job joins two parties.** Whichever jobs on one list are done, they make no new way from one party's room to another's. For a list that has gone out of date, that's left to claims. And whatever opens a side of a door between two parties, it gets a job to lock it, ahead of routine work, and neither suite is released while it's open.
+- **Claims.** A claim only succeeds if its job is due in the rooms that were loaded for it, so the door's two rooms are one party's. Given the rooms before and after a change by the desk, the check objects exactly when a party with a claimed door has lost one, and names such a claim. Every route that changes parties or bookings, apart from checking in, does so inside the function that makes that check. That it loads those rooms before and after, and undoes the change, is only tested.
 - **Bookings.** Entering or rebooking a party books that party each room that the desk asked for and it didn't have, and no other. It's refused unless the rooms asked for connect, and adds none for guests who have checked in. Dropping the rooms that a party gives up is only tested.
 
 Proved of every route: before it writes, it confirms its caller's token in the same transaction. That covers the four library calls that the program writes with, which src/main.stet lists.
@@ -77,11 +91,12 @@ Where the proofs stop:
 - They end at the value that a handler returns, before it's written as JSON. They don't rule out a request that's refused, panics or never finishes.
 - They share a few one-line lookups with the code, such as `Hotel.side` and `Hotel.holder`. The model below doesn't.
 
-Checked by the database on every write: no room has two parties checked in, and every door has two sides.
+Checked by the database on every write: no room has two parties checked in, every door has two sides, and a claimed door's two rooms are held by one party.
 
 Only tested:
-- Reading and saving the data, which includes choosing each room's holder, making rooms dirty, and accepting valid requests. src/days.tests plays generated days in a hotel of five rooms, with every kind of change to rooms, doors and parties. After each step it compares the suites, holdups, spaces and job lists with a plain model's.
+- Reading and saving the data, which includes choosing each room's holder, making rooms dirty, and accepting valid requests. src/days.tests plays generated days in a hotel of five rooms, with every kind of change to rooms, doors, claims and parties. After each step it compares the suites, holdups, spaces, claims and job lists with a plain model's.
 - That a suite's rooms are loaded along with all their neighbors.
+- That a job has one claimant, that a listed job can be claimed, and what ends a claim.
 - That no job or holdup is listed twice, and that a door inside a booked suite can't be removed.
 - Roles, and that nothing a housekeeper is sent depends on a guest's name.
 - That confirming a token refuses one that has been revoked or replaced. A write that has already been confirmed may still finish, and counts as having come first.

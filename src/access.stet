@@ -142,7 +142,8 @@ Parties is tables.Shared { name = "party" }
 pub type Bookings {}
 Bookings is tables.Shared { name = "booking" }
 
-pub fn parties(_: Desk) -> sql.Writable<Parties, sql.Everyone> { Parties.rows() }
+pub fn parties(_: Desk) -> sql.Rows<Parties> { Parties.rows().read_only() }
+pub fn parties_to_change(_: Desk) -> sql.Writable<Parties, sql.Everyone> { Parties.rows() }
 pub fn bookings(_: Desk) -> sql.Writable<Bookings, sql.Everyone> { Bookings.rows() }
 
 // What all staff may know of a party, which leaves out its name.

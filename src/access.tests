@@ -7,8 +7,8 @@ import server/scenarios { anonymous, wait }
 import server/test_db
 import server/two_worlds
 import ./scene {
-  add_corridor, add_room, admin, claim_side, clean, connect, enter, entry, hire, set_side,
-  with_server,
+  add_corridor, add_room, admin, claim_side, clean, connect, enter, entry, hire, hotel_rows,
+  set_side, with_server,
 }
 
 with scenarios
@@ -39,15 +39,17 @@ fn set_up_staff(name: Str) -> Customer {
   _ = connect(first, second, :open)
   _ = set_side(housekeeper, first, second, :locked)
   _ = set_side(housekeeper, second, first, :locked)
-  family = enter(desk, "{name} family", [first, second]).int_at("id")
-  expect claim_side(housekeeper, first, second).status() == 204
   _ = housekeeper.get("/rooms/{first}/doors")
-  _ = set_side(housekeeper, first, second, :locked)
-  expect desk.delete("/parties/{family}").status() == 204
   staying = enter(desk, "{name} staying", [first]).int_at("id")
   expect desk.post("/parties/{staying}/check-in", "").status() == 204
   expected = enter(desk, "{name} expected", [second]).int_at("id")
   _ = desk.put("/parties/{expected}", entry("{name} expected", [second], hour: 16))
+
+  (third, fourth) = ("{housekeeper_id}04", "{housekeeper_id}05")
+  for room in [third, fourth] { _ = add_room(room) }
+  _ = connect(third, fourth, :locked)
+  _ = enter(desk, "{name} family", [third, fourth])
+  expect claim_side(housekeeper, third, fourth).status() == 204
 
   Customer {
     people: [manager, desk, housekeeper],
@@ -129,13 +131,6 @@ test "a write is refused if its token is revoked or replaced while it's on its w
   })
 }
 
-fn hotel_rows() -> List<List<Text?>> {
-  test_db.rows("select * from room order by number")
-    + test_db.rows("select * from door_side order by room, neighbor")
-    + test_db.rows("select * from party order by id")
-    + test_db.rows("select * from booking order by party, room")
-}
-
 test "nothing that a housekeeper is sent depends on a guest's name" {
   set_time_limit(5m)
   two_worlds.run(with_server, worlds => {
@@ -154,6 +149,7 @@ test "nothing that a housekeeper is sent depends on a guest's name" {
     )
 
     for outsider in [ana, anonymous()] {
+      _ = claim_side(outsider, "1", "2")
       for action in ["check-in", "check-out"] {
         _ = outsider.post("/parties/{entered.int_at("id")}/{action}", "")
       }

@@ -1,7 +1,8 @@
 import keys { KeyChecks }
-import server/scenarios
+import server/scenarios { Reply, kill, move_clock, start }
 import ./scene {
-  add_clean_corridor, admin, arrive, claim_side, enter, hire, jobs_at, set_side, with_server,
+  add_clean_corridor, admin, arrive, claim_side, clean, depart, enter, entry, hire, hotel_rows,
+  jobs_at, set_side, with_server,
 }
 
 with scenarios
@@ -70,5 +71,89 @@ test "a job that's withdrawn by a door far down the suite is refused even to its
     }
 
     expect ana.get("/rooms/1/doors").int_at("doors.0.claimed_by") == ana_id
+  })
+}
+
+// Expects the desk's request to be refused for Ana's claim in room 1, and to change nothing.
+fn expect_refusal(request: fn() -> Reply) {
+  before = hotel_rows()
+  reply = request()
+  expect reply.status() == 409 and reply.text_at("code") == "door_claimed"
+  expect reply.text_at("error").starts_with("account 2 has claimed a door in room 1,")
+  expect hotel_rows() == before
+}
+
+fn rebook(party: Int, rooms: [Str], hour: Int) -> Reply {
+  admin().put("/parties/{party}", entry("Okafor", rooms, hour))
+}
+
+test "the desk can do anything but take a room from a party whose door is claimed" {
+  with_server(() => {
+    (_, ana) = hire("ana", :housekeeper)
+    add_clean_corridor(3)
+    family = enter(admin(), "Okafor", ["1", "2", "3"]).int_at("id")
+    expect claim_side(ana, "1", "2").status() == 204
+    expect_refusal(() => enter(admin(), "Silva", ["3"], hour: 13))
+    expect_refusal(() => rebook(family, ["1", "2"], hour: 15))
+    expect_refusal(() => admin().delete("/parties/{family}"))
+
+    late = enter(admin(), "Tanaka", ["2"], hour: 18).int_at("id")
+    expect_refusal(() => rebook(late, ["2"], hour: 14))
+    expect_refusal(() => rebook(family, ["1", "2", "3"], hour: 19))
+    expect rebook(family, ["1", "2", "3"], hour: 16).status() == 204
+    expect admin().delete("/parties/{late}").status() == 204
+  })
+}
+
+test "a party keeps the rooms that it holds now, which needn't be those that it booked" {
+  with_server(() => {
+    (_, ana) = hire("ana", :housekeeper)
+    add_clean_corridor(4)
+    early = enter(admin(), "Silva", ["3", "4"], hour: 13).int_at("id")
+    family = enter(admin(), "Okafor", ["1", "2", "3", "4"]).int_at("id")
+    expect claim_side(ana, "1", "2").status() == 204
+    expect rebook(family, ["1", "2", "3"], hour: 15).status() == 204
+
+    expect admin().delete("/parties/{early}").status() == 204
+    expect_refusal(() => rebook(family, ["1", "2"], hour: 15))
+  })
+}
+
+test "guests can check in under a claim, but can't check out or give up a room until it ends" {
+  with_server(() => {
+    (_, ana) = hire("ana", :housekeeper)
+    (_, ben) = hire("ben", :housekeeper)
+    add_clean_corridor(2)
+    family = enter(admin(), "Okafor", ["1", "2"]).int_at("id")
+    expect claim_side(ana, "1", "2").status() == 204
+    for (room, neighbor) in [("1", "2"), ("2", "1")] { _ = set_side(ben, room, neighbor, :open) }
+    expect arrive(family).status() == 204
+
+    _ = clean(ben, "2")
+    expect_refusal(() => depart(family))
+    expect_refusal(() => rebook(family, ["1"], hour: 15))
+    _ = set_side(ana, "1", "2", :open)
+    expect depart(family).status() == 204
+  })
+}
+
+test "a claim outlasts a colleague's report, its token, a restart and a year, until a manager's report" {
+  with_server(() => {
+    (ana_id, ana) = hire("ana", :housekeeper)
+    (_, ben) = hire("ben", :housekeeper)
+    (_, mo) = hire("mo", :manager)
+    add_clean_corridor(3)
+    _ = enter(admin(), "Okafor", ["1", "2"])
+    expect claim_side(ana, "1", "2").status() == 204
+    expect set_side(ben, "1", "2", :locked).status() == 204
+    expect set_side(ana, "2", "1", :locked).status() == 204
+    expect mo.delete("/accounts/{ana_id}/token").status() == 204
+    kill()
+    move_clock(24h * 365)
+    start([])
+    expect_refusal(() => enter(admin(), "Silva", ["2"], hour: 13))
+
+    expect set_side(mo, "1", "2", :locked).status() == 204
+    expect enter(admin(), "Silva", ["2"], hour: 13).status() == 201
   })
 }

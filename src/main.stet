@@ -20,6 +20,11 @@ import ./turnover
 claim never uses parties.move_in except [parties.check_in]
 claim never uses parties.book except [parties.add_party, parties.rebook]
 
+// No route changes a party or its rooms without regard to claimed doors. Checking in needs none,
+// since that party already holds all its rooms.
+claim before access.bookings inside parties.keeping_claims { true }
+claim before access.parties_to_change inside parties.keeping_claims, parties.move_in { true }
+
 // Nothing is written until the caller's token has been confirmed in the same transaction. These are
 // all the calls that the program writes with.
 claim before db.Tx.execute inside db.change { access.confirm_token returned _ }

@@ -149,6 +149,31 @@ test "when two housekeepers claim one job at once, just one of them gets it" {
   })
 }
 
+test "when a claim races a change that takes one of its rooms, just one of them succeeds" {
+  set_time_limit(120s)
+  (method, path, body, success) = each(
+    ("POST", "/parties", entry("Silva", ["2"], hour: 13), 201),
+    ("PUT", "/parties/1", entry("Okafor", ["1"]), 204),
+    ("DELETE", "/parties/1", "", 204),
+  )
+
+  with_server(() => {
+    (_, ana) = hire("ana", :housekeeper)
+    add_corridor(2, :locked)
+    expect enter(admin(), "Okafor", ["1", "2"]).int_at("id") == 1
+    (claimed, changed) = simulate(
+      only: [],
+      () => tasks.all(() => claim_side(ana, "1", "2"), () => admin().call(method, path, body)),
+    )
+
+    if ana.get("/rooms/1/doors").contains("claimed_by") {
+      expect claimed.status() == 204 and changed.text_at("code") == "door_claimed"
+    } else {
+      expect claimed.text_at("code") == "job_withdrawn" and changed.status() == success
+    }
+  })
+}
+
 test "a manager who renews their token as it's revoked is left without one" {
   set_time_limit(120s)
   with_server(() => {

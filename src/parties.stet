@@ -9,6 +9,7 @@ import server/row
 import server/verbs { Verbs }
 import ./access { Desk, Login, Stay }
 import ./accounts { Added, Name }
+import ./door_claims { Claim }
 import ./rooms { RoomNumber }
 import ./snapshot
 import ./suite { Suite }
@@ -16,11 +17,13 @@ import ./suite { Suite }
 pub fn add_routes(edit router: http.Router<Login>) {
   router.read("GET /parties", list_parties)
   router.query("GET /parties/:id", show_party)
-  router.change("POST /parties", add_party)
-  router.change("PUT /parties/:id", rebook)
-  router.change("DELETE /parties/:id", cancel)
-  router.change("POST /parties/:id/check-in", check_in)
-  router.change("POST /parties/:id/check-out", check_out)
+  router.with_errors(send_sentence, group => {
+    group.change("POST /parties", add_party)
+    group.change("PUT /parties/:id", rebook)
+    group.change("DELETE /parties/:id", cancel)
+    group.change("POST /parties/:id/check-in", check_in)
+    group.change("POST /parties/:id/check-out", check_out)
+  })
 }
 
 data Party is Json, Row {
@@ -59,13 +62,15 @@ fn add_party(desk: Desk, edit tx: Tx, entry: Entry) -> Created<Added> {
   }
 
   rooms = as_suite(edit tx, entry.rooms)
-  added = row.required(tx.execute_one<Added>("""
-    insert into {access.parties(desk)} (name, arrives_at) values ({entry.name}, {entry.arrives_at})
-    returning id
-    """))
+  keeping_claims(edit tx, same => {
+    added = row.required(same.execute_one<Added>("""
+      insert into {access.parties_to_change(desk)} (name, arrives_at)
+      values ({entry.name}, {entry.arrives_at}) returning id
+      """))
 
-  book(desk, edit tx, added.id, rooms)
-  Created(added)
+    book(desk, edit same, added.id, rooms)
+    Created(added)
+  })
 }
 
 // Guests who have checked in may give rooms up. They can't add any, which would skip the release.
@@ -92,13 +97,47 @@ fn rebook(desk: Desk, edit tx: Tx, id: Int, entry: Entry) {
     access.mark_dirty(desk, edit tx, given_up)
   }
 
-  tx.must_change("""
-    update {access.parties(desk)} set name = {entry.name}, arrives_at = {entry.arrives_at}
-    where id = {id}
-    """)
+  keeping_claims(edit tx, same => {
+    same.must_change("""
+      update {access.parties_to_change(desk)}
+      set name = {entry.name}, arrives_at = {entry.arrives_at} where id = {id}
+      """)
 
-  tx.execute("delete from {access.bookings(desk)} where party = {id} and room = any({given_up})")
-  book(desk, edit tx, id, rooms.difference(stay.rooms))
+    bookings = access.bookings(desk)
+    same.execute("delete from {bookings} where party = {id} and room = any({given_up})")
+    book(desk, edit same, id, rooms.difference(stay.rooms))
+  })
+}
+
+// Makes a change to the bookings, and then fails, which undoes it, if it has cost a party a room
+// while one of its doors is claimed. Looking afterward leaves the choice of holders to one query.
+fn keeping_claims<T>(edit tx: Tx, change: fn(edit Tx) -> T fails error.Error) -> T {
+  claims = tx.all<Claim>("select * from {access.claims()} order by room, neighbor")
+  if claims.is_empty() { return change(edit tx) }
+
+  claimed_rooms = Set.of(claims.map(claimed => claimed.room))
+  before = snapshot.around_suites(edit tx, claimed_rooms)
+  outcome = change(edit tx)
+  after = snapshot.around_suites(edit tx, claimed_rooms)
+  if door_claims.first_broken(claims, before, after) is some(broken) { fail door_claimed(broken) }
+  outcome
+}
+
+fn door_claimed(broken: Claim) -> error.Error {
+  error.with_sentence(
+    error.conflict(code: "door_claimed"),
+    `account {claimant} has claimed a door in room {room}, so that party keeps its rooms`,
+    [("claimant", "{broken.claimant}"), ("room", broken.room)],
+  )
+}
+
+// An error's own message can't hold a room's number, so this sends its sentence if it has one.
+fn send_sentence(_: http.Request, failure: error.Error) -> http.Response {
+  (sentence, values) = failure.sentence() else fail failure
+  var message = sentence
+  for (name, value) in values { message = message.replace("\{{name}}", value) }
+  body = json.object().put("error", message).put("code", failure.client_code())
+  http.json(failure.status, body.finish())
 }
 
 // Refuses rooms that could never be released together.
@@ -148,7 +187,13 @@ fn already_checked_in() -> error.Error {
 
 fn cancel(desk: Desk, edit tx: Tx, id: Int) {
   if find_stay(edit tx, id).is_checked_in { fail already_checked_in() }
-  tx.must_change("delete from {access.parties(desk)} where id = {id}")
+  remove_party(desk, edit tx, id)
+}
+
+fn remove_party(desk: Desk, edit tx: Tx, id: Int) {
+  keeping_claims(edit tx, same => {
+    same.must_change("delete from {access.parties_to_change(desk)} where id = {id}")
+  })
 }
 
 fn check_in(desk: Desk, edit tx: Tx, id: Int) {
@@ -184,7 +229,7 @@ fn check_in(desk: Desk, edit tx: Tx, id: Int) {
 
 fn move_in(desk: Desk, edit tx: Tx, entered: Suite) {
   tx.must_change(
-    "update {access.parties(desk)} set is_checked_in = true where id = {entered.party}"
+    "update {access.parties_to_change(desk)} set is_checked_in = true where id = {entered.party}"
   )
   access.mark_dirty(desk, edit tx, entered.rooms)
 }
@@ -197,5 +242,5 @@ fn check_out(desk: Desk, edit tx: Tx, id: Int) {
   }
 
   access.mark_dirty(desk, edit tx, stay.rooms)
-  tx.must_change("delete from {access.parties(desk)} where id = {id}")
+  remove_party(desk, edit tx, id)
 }

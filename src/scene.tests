@@ -81,6 +81,14 @@ pub fn enter(client: TestClient, name: Str, rooms: [Str], hour: Int = 15) -> Rep
 pub fn arrive(party: Int) -> Reply { admin().post("/parties/{party}/check-in", "") }
 pub fn depart(party: Int) -> Reply { admin().post("/parties/{party}/check-out", "") }
 
+pub fn hotel_rows() -> List<List<Text?>> {
+  test_db.rows("select * from room order by number")
+    + test_db.rows("select * from door_side order by room, neighbor")
+    + test_db.rows("select * from door_claim order by room, neighbor")
+    + test_db.rows("select * from party order by id")
+    + test_db.rows("select * from booking order by party, room")
+}
+
 pub fn jobs_at(client: TestClient, path: Str) -> List<Job> {
   json.decode<List<Job>>(client.get(path).json_at("jobs"))
 }

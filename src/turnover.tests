@@ -121,7 +121,7 @@ test "a suite waits for the far side of a door to a room that nobody has booked"
   })
 }
 
-// Nothing recalls a list that has been fetched, so this is what the service does afterward.
+// A report needs no claim, so this is what the service does if a door is opened without one.
 test "an old job that joins the halves of a split party gets the door locked again" {
   guests_inside = each(0..=2)
   with_server(() => {

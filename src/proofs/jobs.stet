@@ -42,8 +42,8 @@ proof fn new_walks_stay_in_one_suite(before: Hotel, jobs: [Job], after: Hotel, w
   }
 }
 
-// A guest, or a job from an old list, may still open a side of a door between two parties. The next
-// list has it locked ahead of any routine work, whatever the other side's position.
+// A guest, or a job that wasn't claimed, may still open a side of a door between two parties. The
+// next list has it locked ahead of any routine work, whatever the other side's position.
 pub proof fn a_door_between_parties_is_locked_again(hotel: Hotel, room: Text, neighbor: Text) {
   require hotel.side(room, neighbor) == :open, hotel.party(room) != hotel.party(neighbor)
   claim any job in plan(hotel) {
