@@ -80,7 +80,7 @@ Proved, for any hotel once it has been read from the database:
 - **Jobs.** `/jobs` lists exactly the jobs that are due by the rules in NOTES.md, each with its purpose and its room's housekeeper, in the order above. `/jobs/mine` lists exactly the caller's, in that order too.
 - **Earlier arrivals first.** A job that a suite is waiting for is never listed after one for a later arrival, if each room's holder was chosen rightly. No job names a party whose suite is ready.
 - **The jobs are enough.** Once a party holds all its rooms, and they connect, doing one whole list and then the next releases its suite, if nothing else changes meanwhile.
-- **No job joins two parties.** Whichever jobs on one list are done, they make no new way from one party's room to another's. For a list that has gone out of date, that's left to claims. And whatever opens a side of a door between two parties, it gets a job to lock it, ahead of routine work, and neither suite is released while it's open.
+- **No job joins two parties.** Whichever jobs on one list are done, they make no new way from one party's room to another's. **A list that has gone out of date is only covered if its `open` jobs are claimed.** But whatever opens a side of a door between two parties, it gets a job to lock it, ahead of routine work, and neither suite is released while it's open.
 - **Claims.** A claim only succeeds if its job is due in the rooms that were loaded for it, so the door's two rooms are one party's. Given the rooms before and after a change by the desk, the check objects exactly when a party with a claimed door has lost one, and names such a claim. Every route that changes parties or bookings, apart from checking in, does so inside the function that makes that check. That it loads those rooms before and after, and undoes the change, is only tested.
 - **Bookings.** Entering or rebooking a party books that party each room that the desk asked for and it didn't have, and no other. It's refused unless the rooms asked for connect, and adds none for guests who have checked in. Dropping the rooms that a party gives up is only tested.
 

@@ -204,11 +204,14 @@ fn Model.expect_agreement(self, ana: TestClient) {
     expect rooms.json_at("items.{index}.is_clean") == "{@clean_rooms.has(room)}"
   }
 
-  for (room, neighbor), claimant in @claimants {
-    doors = json.decode<List<Door>>(ana.get("/rooms/{room}/doors").json_at("doors"))
-    expect doors.first_where(door => door.to == neighbor)?.claimed_by == claimant
+  for room in @rooms() {
+    for door in json.decode<List<Door>>(ana.get("/rooms/{room}/doors").json_at("doors")) {
+      expect door.claimed_by == @claimants.get((room, door.to))
+    }
+  }
 
-    // The claimant may unlock the door at any moment.
+  // A claimant may unlock the door at any moment.
+  for (room, neighbor), _ in @claimants {
     expect @holder(room) is some(party) and @holder(neighbor) == party
   }
 

@@ -40,3 +40,19 @@ test "any set of rooms is loaded with its neighbors, just as they are in the who
     }
   })
 }
+
+test "a room is loaded with every suite that has it, whoever holds it, and with their neighbors" {
+  with_server(() => {
+    add_corridor(7, :locked)
+    for rooms in [["2", "3"], ["3", "4"], ["4", "5"]] {
+      expect enter(admin(), "Okafor", rooms).status() == 201
+    }
+
+    with db.Pool = db.new_pool(), db.Db = test_db.of_scene() {
+      near = db.snapshot(tx => around_suites(edit tx, Set<Text>.of(["3"])))
+      expect near.rooms.keys() == ["1", "2", "3", "4", "5"]
+      unbooked = db.snapshot(tx => around_suites(edit tx, Set<Text>.of(["7"])))
+      expect unbooked.rooms.keys() == ["6", "7"]
+    }
+  })
+}

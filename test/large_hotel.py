@@ -2,6 +2,7 @@
 """Runs the built server through a turnover, with several staff calling at once.
 
 Yesterday the whole hotel was one suite. Today it's a party in every two rooms.
+Tomorrow it's one suite again, and its doors are claimed as the desk tries to give rooms away.
 Set ROOMS to try another size.
 """
 import http.client
@@ -84,6 +85,36 @@ def turn_over():
     assert call("GET", "/spaces")["spaces"] == pairs
     assert {suite["status"] for suite in call("GET", "/suites")["items"]} == {"released"}
     together(check_in, parties)
+    together(lambda party: call("POST", f"/parties/{party}/check-out", status=204), parties)
+
+
+def claim(job):
+    call("POST", f"/rooms/{job['room']}/doors/{job['door_to']}/claim", status=204)
+
+
+def refuse_walk_in(room):
+    party = {"name": "Silva", "arrives_at": "2027-01-01T00:00:00Z", "rooms": [room]}
+    assert call("POST", "/parties", party, 409)["code"] == "door_claimed"
+
+
+def claim_and_open(job):
+    claim(job)
+    refuse_walk_in(ROOMS[-1])
+    do_job(job)
+
+
+def join_again():
+    family = enter(ROOMS)
+    jobs = call("GET", "/jobs")["jobs"]
+    together(do_job, [job for job in jobs if job["action"] == "clean"])
+
+    # Each claim reads the whole suite, so only some are made.
+    openings = [job for job in jobs if job["action"] == "open"]
+    together(claim_and_open, openings[:64])
+    together(do_job, openings[64:])
+    assert call("GET", "/spaces")["spaces"] == [ROOMS]
+    check_in(family)
+    call("POST", f"/parties/{family}/check-out", status=204)
 
 
 def wait_until_up():
@@ -99,5 +130,6 @@ with subprocess.Popen([os.environ["PROGRAM"]], env={**os.environ, "ADMIN_TOKEN":
     try:
         wait_until_up()
         turn_over()
+        join_again()
     finally:
         server.terminate()
