@@ -73,8 +73,6 @@ pub proof fn no_arrival_waits_behind_a_later_one(
   claim every earlier in 0..=index {
     jobs[earlier].purpose.is_in_time_for(booked.party, arrives_at)
   }
-
-  prove jobs[index].purpose.is_in_time_for(booked.party, arrives_at)
 }
 
 // Each of the party's rooms is held by itself, by guests, or by a party that's due before it.
