@@ -137,7 +137,7 @@ test "guests can check in under a claim, but can't check out or give up a room u
   })
 }
 
-test "a claim outlasts a colleague's report, its token, a restart and a year, until a manager's report" {
+test "a claim outlasts others' reports, its token, a restart and a year, until a manager ends it" {
   with_server(() => {
     (ana_id, ana) = hire("ana", :housekeeper)
     (_, ben) = hire("ben", :housekeeper)

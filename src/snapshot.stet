@@ -17,7 +17,8 @@ pub fn around(edit tx: Tx, numbers: Set<Text>) -> Hotel {
 pub fn around_suites(edit tx: Tx, numbers: Set<Text>) -> Hotel {
   booked = tx.all<Text>("""
     select distinct room from {access.turns()} turn
-    where party in (select sharing.party from {access.turns()} sharing where sharing.room = any({numbers}))
+    where party in (
+      select sharing.party from {access.turns()} sharing where sharing.room = any({numbers}))
     """)
 
   around(edit tx, numbers.union(Set.of(booked)))
