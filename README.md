@@ -68,7 +68,7 @@ A list can go out of date, so **claim an `open` job at the door, and unlock it o
 
 The claim gets 409 `job_withdrawn` if the job isn't on `/jobs` at that moment, or else 409 `door_claimed` if someone else has it. Repeating your own claim succeeds while the job is listed.
 
-While a claim stands, the job's party keeps every room that it holds. Entering, rebooking, canceling or checking out any party gets 409 `door_claimed` if it would take one away, and the message gives the claimed side's room and the claimant's account id. Claims change no job, space or holdup.
+While a claim stands, the job's party keeps every room that it holds. Entering, rebooking, canceling or checking out any party gets 409 `door_claimed` if it would take one away, and the message gives the claimed side's room and the claimant's name and account id. Claims change no job, space or holdup.
 
 A claim ends only when its claimant or a manager reports that side, as `open` or `locked`. Nothing tells a claimant that a manager has ended theirs, so speak to them first. Reports need no claim, since they record facts, but **a door that's opened without a claim isn't covered,** and may join two parties.
 

@@ -107,6 +107,13 @@ pub fn accounts(manager: Manager) -> sql.Writable<Accounts, sql.Everyone> {
   Accounts.whole().for_staff(manager.staff)
 }
 
+pub data Claimant is Row { id: Int, name: Text }
+
+// The desk has to find whoever has claimed a door. This is all that it may see of the accounts.
+pub fn claimants(_: Desk) -> sql.Rows<Claimant> {
+  Accounts.whole().any_owner_read<Claimant>("id in (select claimant from {claims()})")
+}
+
 pub type Rooms {}
 Rooms is tables.Shared { name = "room" }
 

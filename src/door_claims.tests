@@ -79,7 +79,7 @@ fn expect_refusal(request: fn() -> Reply) {
   before = hotel_rows()
   reply = request()
   expect reply.status() == 409 and reply.text_at("code") == "door_claimed"
-  expect reply.text_at("error").starts_with("account 2 has claimed a door in room 1,")
+  expect reply.text_at("error").starts_with("account 2 (ana) has claimed a door in room 1,")
   expect hotel_rows() == before
 }
 
@@ -102,6 +102,24 @@ test "the desk can do anything but take a room from a party whose door is claime
     expect_refusal(() => rebook(family, ["1", "2", "3"], hour: 19))
     expect rebook(family, ["1", "2", "3"], hour: 16).status() == 204
     expect admin().delete("/parties/{late}").status() == 204
+  })
+}
+
+test "the desk is told a claimant's name as it was written, and a housekeeper only their id" {
+  name = each("Ana", `"Ana" {room} {id} {name}`, "é".repeat(200))
+  with_server(() => {
+    (_, ben) = hire("ben", :housekeeper)
+    (_, ana) = hire(name, :housekeeper)
+    (_, dee) = hire("dee", :front_desk)
+    add_clean_corridor(2)
+    family = enter(dee, "Okafor", ["1", "2"]).int_at("id")
+    expect claim_side(ana, "1", "2").status() == 204
+    expect claim_side(ben, "2", "1").status() == 204
+
+    expect dee.delete("/parties/{family}").text_at("error")
+      == "account 3 ({name}) has claimed a door in room 1, so that party keeps its rooms"
+    expect claim_side(ben, "1", "2").text_at("error") == "account 3 has claimed that job"
+    expect dee.get("/accounts").status() == 403
   })
 }
 

@@ -7,7 +7,7 @@ import server/http { Created }
 import server/owned
 import server/row
 import server/verbs { Verbs }
-import ./access { Desk, Login, Stay }
+import ./access { Claimant, Desk, Login, Stay }
 import ./accounts { Added, Name }
 import ./door_claims { Claim }
 import ./rooms { RoomNumber }
@@ -62,7 +62,7 @@ fn add_party(desk: Desk, edit tx: Tx, entry: Entry) -> Created<Added> {
   }
 
   rooms = as_suite(edit tx, entry.rooms)
-  keeping_claims(edit tx, same => {
+  keeping_claims(desk, edit tx, same => {
     added = row.required(same.execute_one<Added>("""
       insert into {access.parties_to_change(desk)} (name, arrives_at)
       values ({entry.name}, {entry.arrives_at}) returning id
@@ -97,7 +97,7 @@ fn rebook(desk: Desk, edit tx: Tx, id: Int, entry: Entry) {
     access.mark_dirty(desk, edit tx, given_up)
   }
 
-  keeping_claims(edit tx, same => {
+  keeping_claims(desk, edit tx, same => {
     same.must_change("""
       update {access.parties_to_change(desk)}
       set name = {entry.name}, arrives_at = {entry.arrives_at} where id = {id}
@@ -111,7 +111,7 @@ fn rebook(desk: Desk, edit tx: Tx, id: Int, entry: Entry) {
 
 // Makes a change to the bookings, and then fails, which undoes it, if it has cost a party a room
 // while one of its doors is claimed. Looking afterward leaves the choice of holders to one query.
-fn keeping_claims<T>(edit tx: Tx, change: fn(edit Tx) -> T fails error.Error) -> T {
+fn keeping_claims<T>(desk: Desk, edit tx: Tx, change: fn(edit Tx) -> T fails error.Error) -> T {
   claims = tx.all<Claim>("select * from {access.claims()} order by room, neighbor")
   if claims.is_empty() { return change(edit tx) }
 
@@ -119,15 +119,17 @@ fn keeping_claims<T>(edit tx: Tx, change: fn(edit Tx) -> T fails error.Error) ->
   before = snapshot.around_suites(edit tx, claimed_rooms)
   outcome = change(edit tx)
   after = snapshot.around_suites(edit tx, claimed_rooms)
-  if door_claims.first_broken(claims, before, after) is some(broken) { fail door_claimed(broken) }
-  outcome
+  broken = door_claims.first_broken(claims, before, after) else return outcome
+  claimant = row.required(tx.find<Claimant>(access.claimants(desk), broken.claimant))
+  fail door_claimed(broken.room, claimant)
 }
 
-fn door_claimed(broken: Claim) -> error.Error {
+// The name is filled in last, since it may have braces of its own.
+fn door_claimed(room: Text, claimant: Claimant) -> error.Error {
   error.with_sentence(
     error.conflict(code: "door_claimed"),
-    `account {claimant} has claimed a door in room {room}, so that party keeps its rooms`,
-    [("claimant", "{broken.claimant}"), ("room", broken.room)],
+    `account {id} ({name}) has claimed a door in room {room}, so that party keeps its rooms`,
+    [("id", "{claimant.id}"), ("room", room), ("name", claimant.name)],
   )
 }
 
@@ -191,7 +193,7 @@ fn cancel(desk: Desk, edit tx: Tx, id: Int) {
 }
 
 fn remove_party(desk: Desk, edit tx: Tx, id: Int) {
-  keeping_claims(edit tx, same => {
+  keeping_claims(desk, edit tx, same => {
     same.must_change("delete from {access.parties_to_change(desk)} where id = {id}")
   })
 }
