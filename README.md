@@ -16,7 +16,8 @@ Once it's listening, give Ana three rooms that were one suite yesterday, and boo
     for room in 101 102 103; do api PUT /rooms/$room '{"housekeeper": 2}'; done
     api POST /rooms/101/doors '{"to": "102", "this_side": "open", "other_side": "open"}'
     api POST /rooms/102/doors '{"to": "103", "this_side": "open", "other_side": "open"}'
-    api POST /parties '{"name": "Okafor", "arrives_at": "2027-03-01T15:00:00Z", "rooms": ["101", "102"]}'
+    api POST /parties '{"name": "Okafor", "rooms": ["101", "102"],
+      "arrives_at": "2027-03-01T15:00:00Z", "departs_at": "2027-03-03T11:00:00Z"}'
     api GET /suites/1
 
 The suite is `held_up`, and its `holdups` say why:
@@ -56,7 +57,7 @@ An account's role is `housekeeper`, `front_desk` or `manager`. A manager may use
 
 A job's `action` is `lock`, `clean` or `open`, and it leaves the list when its result is reported. The `kind` of its `purpose` sets its place: `urgent` if it locks either side of a door out of an occupied room, then `arrival` by the time of the arrival that waits for it, and then `routine`.
 
-A holdup's `reason` is `occupied` or `reserved` (another party is in the room, or is due there first), `dirty`, `open_door` or `unlocked_door` (a door out of the suite has both sides open, or just one), or `not_joined`.
+A holdup's `reason` is `occupied` or `reserved` (another party is in the room, or is due there first, and the holdup gives its `departs_at`), `dirty`, `open_door` or `unlocked_door` (a door out of the suite has both sides open, or just one), or `not_joined`.
 
 Accounts, rooms, parties and suites come in pages, so pass a reply's `next` as `?after=`. A write that's sent again with the same `Idempotency-Key` header is only done once, apart from replacing a token and claiming a job, which are answered afresh.
 

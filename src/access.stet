@@ -154,11 +154,17 @@ pub fn parties_to_change(_: Desk) -> sql.Writable<Parties, sql.Everyone> { Parti
 pub fn bookings(_: Desk) -> sql.Writable<Bookings, sql.Everyone> { Bookings.rows() }
 
 // What all staff may know of a party, which leaves out its name.
-pub data Stay is Row { id: Int, arrives_at: Moment, is_checked_in: Bool, rooms: Set<Text> }
+pub data Stay is Row {
+  id: Int,
+  arrives_at: Moment,
+  departs_at: Moment?,
+  is_checked_in: Bool,
+  rooms: Set<Text>,
+}
 
 pub fn stays() -> sql.Rows<Stay> {
   """
-    select id, arrives_at, is_checked_in,
+    select id, arrives_at, departs_at, is_checked_in,
       array(select room from {Bookings.rows()} where booking.party = party.id order by room) as rooms
     from {Parties.rows()}
     """
@@ -169,7 +175,7 @@ pub data Turn is Row { room: Text, holder: Holder }
 
 pub fn turns() -> sql.Rows<Turn> {
   """
-    select booking.room, booking.party, party.arrives_at, party.is_checked_in
+    select booking.room, booking.party, party.arrives_at, party.departs_at, party.is_checked_in
     from {Bookings.rows()} join {Parties.rows()} on party.id = booking.party
     """
 }

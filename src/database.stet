@@ -90,5 +90,13 @@ pub Migrations is db.Schema {
           order by party.is_checked_in desc, party.arrives_at, party.id limit 1)
         """,
     ),
+    // An older build would enter parties with no end, over others' stays, so it must not start.
+    db.step(
+      "add_party_departure",
+      """
+        alter table party add column departs_at timestamptz
+          constraint departs_after_arriving check (departs_at > arrives_at)
+        """,
+    ).block_rollback(),
   ]
 }

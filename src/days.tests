@@ -3,9 +3,10 @@ import json
 import keys { KeyChecks }
 import random { Rng }
 import server/scenarios { Reply, TestClient, kill, start }
-import ./model { Guests, Job, Model }
+import ./model { Guests, Job, Model, time_at }
 import ./scene {
-  add_room, admin, arrive, claim_side, connect, depart, entry, hire, jobs_at, set_side, with_server,
+  add_room, admin, arrive, claim_side, connect, depart, entry_between, hire, jobs_at, set_side,
+  with_server,
 }
 
 with scenarios
@@ -108,28 +109,28 @@ fn Model.report_cleaning(edit self, room: Text, is_clean: Bool) {
   if status == 204 and is_clean { @clean_rooms.put(room) }
 }
 
-fn entry_for(rooms: Set<Text>, hour: Int) -> Text {
+fn entry_for(rooms: Set<Text>, hour: Int, end: Int) -> Text {
   booked = rooms.keys()
-  entry("Okafor", booked.map(room => room[..]), hour)
+  entry_between("Okafor", booked.map(room => room[..]), time_at(hour), time_at(end))
 }
 
-fn Model.book(edit self, rooms: Set<Text>, hour: Int) {
-  reply = admin().post("/parties", entry_for(rooms, hour))
+fn Model.book(edit self, rooms: Set<Text>, hour: Int, end: Int) {
+  reply = admin().post("/parties", entry_for(rooms, hour, end))
   if not @is_suite(rooms) {
     expect reply.status() == 400
-  } else if @breaks_a_claim(@parties + [Guests { id: Int.max_value(), rooms, hour }]) {
+  } else if @breaks_a_claim(@parties + [Guests { id: Int.max_value(), rooms, hour, end }]) {
     expect_conflict(reply, "door_claimed")
   } else {
     expect reply.status() == 201
-    @parties.push(Guests { id: reply.int_at("id"), rooms, hour })
+    @parties.push(Guests { id: reply.int_at("id"), rooms, hour, end })
   }
 }
 
-fn Model.rebook(edit self, party: Guests, rooms: Set<Text>, hour: Int) {
+fn Model.rebook(edit self, party: Guests, rooms: Set<Text>, hour: Int, end: Int) {
   adds_to_a_stay = party.is_in and not party.rooms.has_all(rooms)
   status = if not @is_suite(rooms) { 400 } else if adds_to_a_stay { 409 } else { 204 }
-  rebooked = @without(party) + [Guests { ..party, rooms, hour }]
-  reply = admin().put("/parties/{party.id}", entry_for(rooms, hour))
+  rebooked = @without(party) + [Guests { ..party, rooms, hour, end }]
+  reply = admin().put("/parties/{party.id}", entry_for(rooms, hour, end))
   if status == 204 and @breaks_a_claim(rebooked) { return expect_conflict(reply, "door_claimed") }
   expect reply.status() == status
   if status != 204 { return }
@@ -187,6 +188,7 @@ fn Model.turn_over(edit self, worker: Worker) {
 // ## Comparing
 
 data Door is json.Json { to: Text, claimed_by: Int? }
+data Times is json.Json { arrives_at: Text, departs_at: Text? }
 
 fn expect_jobs(listed: [Job], wanted: [Job]) {
   expect listed.map(job => json.encode(job)).sorted()
@@ -221,6 +223,8 @@ fn Model.expect_agreement(self, ana: TestClient) {
     suite = ana.get("/suites/{party.id}")
     expect suite.body == suites.json_at("items.{index}")
     expect suite.json_at("rooms") == json.encode(party.rooms.keys().sorted())
+    expect json.decode<Times>(suite.body)
+      == Times { arrives_at: time_at(party.hour), departs_at: party.end.map(end => time_at(end)) }
     expect suite.text_at("status") == @status(party)
     holdups = List.filled_by(suite.int_at("holdups.size"), at => suite.json_at("holdups.{at}"))
     expect holdups.sorted() == @holdups(party).sorted()
@@ -285,6 +289,7 @@ fn Model.take_step(
   (near, far) = pick(edit rng, @open_sides.keys() + [(room, other)])
   rooms = Set<Text>.of([near, far, room, other][..1 + rng.below(4)])
   hour = 14 + rng.below(3)
+  end = hour + 1 + rng.below(2)
   is_so = rng.below(2) == 0
   chosen = copy rng.choice(@parties)
   worker = pick(edit rng, staff)
@@ -316,11 +321,12 @@ fn Model.take_step(
       kill()
       start([])
     }
-    (:book, _) | (_, none) => @book(rooms, hour)
-    (:rebook, some(party)) => @rebook(party, rooms, hour)
+    (:book, _) | (_, none) => @book(rooms, hour, end)
+    (:rebook, some(party)) => @rebook(party, rooms, hour, end)
     (:give_up_a_room, some(party)) => {
       given_up = pick(edit rng, party.rooms.keys())
-      @rebook(party, party.rooms.filter(kept => kept != given_up), party.hour)
+      kept = party.rooms.filter(number => number != given_up)
+      @rebook(party, kept, party.hour, party.end else party.hour + 1)
     }
     (:cancel, some(party)) => @cancel(party)
     (:check_in, some(party)) => @check_in(party)
@@ -372,7 +378,7 @@ test "a claimed door stays within one party's rooms, whatever the desk does" (se
   with_server(() => {
     staff = [housekeeper("ana"), housekeeper("bo"), manager()]
     var rng = random.new(seed), model = set_up_hotel(edit rng, has_open_doors: false)
-    model.book(Set.of(numbers[..2 + rng.below(3)]), hour: 15)
+    model.book(Set.of(numbers[..2 + rng.below(3)]), hour: 15, end: 16)
     model.claim_side("1", "2", staff[0])
     model.play_day(steps_around_claims, staff, edit rng)
   })

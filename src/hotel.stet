@@ -8,7 +8,7 @@ pub Position is Json
 pub Position is Row
 
 // The party that's in a room, or else the next that's due in it.
-pub data Holder is Row { party: Int, arrives_at: Moment, is_checked_in: Bool }
+pub data Holder is Row { party: Int, arrives_at: Moment, departs_at: Moment?, is_checked_in: Bool }
 
 pub data Room {
   is_clean: Bool = false,

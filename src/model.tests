@@ -2,7 +2,10 @@
 // none of the program's code.
 import json
 
-pub data Guests { id: Int, rooms: Set<Text>, hour: Int, is_in: Bool = false }
+// The times are hours of one day.
+pub data Guests { id: Int, rooms: Set<Text>, hour: Int, end: Int?, is_in: Bool = false }
+
+pub fn time_at(hour: Int) -> Text { "2027-03-01T{hour}:00:00.000Z" }
 
 pub data Model {
   housekeepers: Map<Text, Int?> = Map(),  // This has every room.
@@ -74,9 +77,9 @@ pub fn Model.holdups(self, party: Guests) -> List<Text> {
   for room in party.rooms {
     if @holder(room) is some(holder) and holder.id != party.id {
       reason = if holder.is_in { "occupied" } else { "reserved" }
-      holdups.push(
-        json.object().put("reason", reason).put("room", room).put("party", holder.id).finish()
-      )
+      var taken = json.object().put("reason", reason).put("room", room).put("party", holder.id)
+      if holder.end is some(end) { taken = taken.put("departs_at", time_at(end)) }
+      holdups.push(taken.finish())
     }
 
     if not @clean_rooms.has(room) {
@@ -129,7 +132,7 @@ fn Model.first_to_wait(self, is_waiting: fn(Set<Text>) -> Bool) -> Purpose {
   line = @by_arrival()
   party = line.first_where(guests => is_waiting(guests.rooms))
     else return Purpose { kind: :routine }
-  Purpose { kind: :arrival, arrives_at: "2027-03-01T{party.hour}:00:00.000Z", party: party.id }
+  Purpose { kind: :arrival, arrives_at: time_at(party.hour), party: party.id }
 }
 
 fn Model.is_exposed(self, id: Int) -> Bool {

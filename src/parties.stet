@@ -1,4 +1,4 @@
-// The front desk enters parties, with their rooms and arrival times, and checks them in and out.
+// The front desk enters parties, with their rooms and their times, and checks them in and out.
 import error
 import json { Json }
 import sql { Row }
@@ -10,6 +10,7 @@ import server/verbs { Verbs }
 import ./access { Claimant, Desk, Login, Stay }
 import ./accounts { Added, Name }
 import ./door_claims { Claim }
+import ./period
 import ./rooms { RoomNumber }
 import ./snapshot
 import ./suite { Suite }
@@ -30,6 +31,7 @@ data Party is Json, Row {
   id: Int,
   name: Text,
   arrives_at: Moment,
+  departs_at: Moment?,
   is_checked_in: Bool,
   rooms: Set<Text>,
 }
@@ -50,7 +52,7 @@ fn show_party(desk: Desk, edit tx: Tx, id: Int) -> Party {
 }
 
 type RoomNumbers = List<RoomNumber> where it.size > 0, "can't be empty"
-data Entry is Json { name: Name, arrives_at: Moment, rooms: RoomNumbers }
+data Entry is Json { name: Name, arrives_at: Moment, departs_at: Moment, rooms: RoomNumbers }
 
 fn add_party(desk: Desk, edit tx: Tx, entry: Entry) -> Created<Added> {
   claim before book(_, _, _, booked) { last as_suite returned checked and booked == checked }
@@ -61,11 +63,12 @@ fn add_party(desk: Desk, edit tx: Tx, entry: Entry) -> Created<Added> {
       and book(party: result.value.id, rooms: checked) returned _
   }
 
+  asked = period.between(entry.arrives_at, entry.departs_at)
   rooms = as_suite(edit tx, entry.rooms)
   keeping_claims(desk, edit tx, same => {
     added = row.required(same.execute_one<Added>("""
-      insert into {access.parties_to_change(desk)} (name, arrives_at)
-      values ({entry.name}, {entry.arrives_at}) returning id
+      insert into {access.parties_to_change(desk)} (name, arrives_at, departs_at)
+      values ({entry.name}, {asked.arrives_at}, {asked.departs_at}) returning id
       """))
 
     book(desk, edit same, added.id, rooms)
@@ -89,6 +92,7 @@ fn rebook(desk: Desk, edit tx: Tx, id: Int, entry: Entry) {
       and book(party: id, rooms: checked.difference(saved.rooms)) returned _
   }
 
+  asked = period.between(entry.arrives_at, entry.departs_at)
   stay = find_stay(edit tx, id)
   rooms = as_suite(edit tx, entry.rooms)
   given_up = stay.rooms.difference(rooms)
@@ -100,7 +104,8 @@ fn rebook(desk: Desk, edit tx: Tx, id: Int, entry: Entry) {
   keeping_claims(desk, edit tx, same => {
     same.must_change("""
       update {access.parties_to_change(desk)}
-      set name = {entry.name}, arrives_at = {entry.arrives_at} where id = {id}
+      set name = {entry.name}, arrives_at = {asked.arrives_at}, departs_at = {asked.departs_at}
+      where id = {id}
       """)
 
     bookings = access.bookings(desk)

@@ -2,7 +2,8 @@ import keys { KeyChecks }
 import server/scenarios
 import server/test_db
 import ./scene {
-  add_corridor, admin, arrive, clean, depart, enter, entry, hire, set_side, with_server,
+  add_corridor, admin, arrive, clean, depart, enter, entry, entry_between, hire, hotel_rows, march,
+  set_side, with_server,
 }
 
 with scenarios
@@ -31,6 +32,43 @@ test "a party's rooms have to make a suite" {
     expect enter(admin(), "Okafor", ["1", "1"]).text_at("code") == "repeated_room"
     expect enter(admin(), "Okafor", []).text_at("field") == "rooms"
     expect admin().get("/parties").int_at("items.size") == 0
+  })
+}
+
+test "a party and its suite show the departure that was last given" {
+  with_server(() => {
+    add_corridor(1, :locked)
+    id = enter(admin(), "Okafor", ["1"], hour: 15).int_at("id")
+    expect admin().get("/parties/{id}").text_at("departs_at") == march(1, 16)
+
+    longer = entry_between("Okafor", ["1"], march(1, 15), "2027-03-03T12:00:00+01:00")
+    expect admin().put("/parties/{id}", longer).status() == 204
+    for path in ["/parties", "/suites"] {
+      expect admin().get(path).text_at("items.0.departs_at") == march(3, 11)
+      expect admin().get("{path}/{id}").text_at("departs_at") == march(3, 11)
+    }
+  })
+}
+
+test "an entry or a rebooking needs a departure that's later than its arrival" {
+  with_server(() => {
+    add_corridor(2, :locked)
+    id = enter(admin(), "Okafor", ["1"]).int_at("id")
+    before = hotel_rows()
+    for body in [
+      `{"name":"Silva","rooms":["2"],"arrives_at":"2027-03-01T15:00:00Z"}`,
+      `{"name":"Silva","rooms":["2"],"arrives_at":"2027-03-01T15:00:00Z","departs_at":null}`,
+      entry_between("Silva", ["2"], march(1, 15), "soon"),
+      entry_between("Silva", ["2"], march(1, 15), march(1, 15)),
+      entry_between("Silva", ["2"], march(1, 15), "2027-03-01T16:00:00+02:00"),
+      entry_between("Silva", ["2"], march(1, 15), "2027-03-01T15:00:00.0000009Z"),
+    ] {
+      for reply in [admin().post("/parties", body), admin().put("/parties/{id}", body)] {
+        expect reply.status() == 400 and reply.text_at("field") == "departs_at"
+      }
+    }
+
+    expect hotel_rows() == before
   })
 }
 

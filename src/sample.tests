@@ -19,7 +19,7 @@ pub fn corridor(doors: Str) -> Hotel {
   hotel
 }
 
-// Gives the rooms to a party that's due at `hour`.
+// Gives the rooms to a party that's due at `hour`, and stays for a day.
 pub fn hold(
   edit hotel: Hotel,
   party: Int,
@@ -27,7 +27,8 @@ pub fn hold(
   hour: Int = 15,
   is_checked_in: Bool = false,
 ) {
-  holder = Holder { party, arrives_at: Moment.epoch() + 1h * hour, is_checked_in }
+  arrives_at = Moment.epoch() + 1h * hour
+  holder = Holder { party, arrives_at, departs_at: arrives_at + 24h, is_checked_in }
   for room in rooms { hotel.rooms.get_or_insert(room, Room {}).holder = holder }
 }
 

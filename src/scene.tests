@@ -69,9 +69,19 @@ pub fn claim_side(client: TestClient, room: Str, neighbor: Str) -> Reply {
   client.post("/rooms/{room}/doors/{neighbor}/claim", "")
 }
 
+// Returns a time in March 2027, as the server writes it.
+pub fn march(day: Int, hour: Int) -> Text {
+  "2027-03-{day.zero_pad(2)}T{hour.zero_pad(2)}:00:00.000Z"
+}
+
+pub fn entry_between(name: Str, rooms: [Str], arrives_at: Str, departs_at: Str) -> Text {
+  times = json.object().put("arrives_at", arrives_at).put("departs_at", departs_at)
+  times.put("name", name).put("rooms", rooms).finish()
+}
+
+// The stay is an hour long, so that parties that are due at different hours can share a room.
 pub fn entry(name: Str, rooms: [Str], hour: Int = 15) -> Text {
-  arrives_at = "2027-03-01T{hour.zero_pad(2)}:00:00Z"
-  json.object().put("name", name).put("arrives_at", arrives_at).put("rooms", rooms).finish()
+  entry_between(name, rooms, march(1, hour), march(1, hour + 1))
 }
 
 pub fn enter(client: TestClient, name: Str, rooms: [Str], hour: Int = 15) -> Reply {

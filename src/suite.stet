@@ -17,7 +17,7 @@ pub type Holdup =
 
 pub Holdup is Json { tag = :member("reason") }
 
-pub data TakenRoom { room: Text, party: Int }
+pub data TakenRoom { room: Text, party: Int, departs_at: Moment? }
 pub data DirtyRoom { room: Text }
 pub data WayOut { room: Text, leads_to: Text }
 pub data Parts { parts: List<List<Text>> }
@@ -59,7 +59,11 @@ spec fn Suite.is_held_up_by(self, hotel: Hotel, holdup: Holdup) -> Bool {
 }
 
 spec fn Suite.waits_for(self, hotel: Hotel, taken: TakenRoom) -> Bool {
-  @rooms.has(taken.room) and hotel.party(taken.room) == taken.party and taken.party != @party
+  holder = hotel.holder(taken.room) else return false
+  @rooms.has(taken.room)
+    and taken.party != @party
+    and taken.party == holder.party
+    and taken.departs_at == holder.departs_at
 }
 
 pub spec fn Suite.is_way_out(self, hotel: Hotel, room: Str, neighbor: Str) -> Bool {
@@ -82,9 +86,9 @@ spec fn Suite.falls_into(self, hotel: Hotel, parts: [List<Text>]) -> Bool {
 
 spec fn Suite.names_state_of(self, hotel: Hotel, room: Text, holdups: [Holdup]) -> Bool {
   if hotel.is_dirty(room) and not holdups.has(:dirty(DirtyRoom { room })) { return false }
-  party = hotel.party(room) else return false
-  taken = TakenRoom { room, party }
-  party == @party or holdups.has(:occupied(taken)) or holdups.has(:reserved(taken))
+  holder = hotel.holder(room) else return false
+  taken = TakenRoom { room, party: holder.party, departs_at: holder.departs_at }
+  holder.party == @party or holdups.has(:occupied(taken)) or holdups.has(:reserved(taken))
 }
 
 spec fn Suite.names_ways_out_of(self, hotel: Hotel, room: Text, holdups: [Holdup]) -> Bool {
@@ -112,7 +116,7 @@ fn Suite.room_holdups(self, hotel: Hotel) -> List<Holdup> {
     room = hotel.rooms.get(number) else panic("a booked room exists")
     holder = room.holder else panic("a booked room has a holder")
     if holder.party != @party {
-      taken = TakenRoom { room: number, party: holder.party }
+      taken = TakenRoom { room: number, party: holder.party, departs_at: holder.departs_at }
       holdups.push(if holder.is_checked_in { :occupied(taken) } else { :reserved(taken) })
     }
 

@@ -34,11 +34,11 @@ test "a ring of rooms is joined with one of its doors locked" {
 test "each room that's dirty, or is another party's, is named" {
   var hotel = corridor("=")
   hold(edit hotel, 7, ["1"], is_checked_in: true)
-  hold(edit hotel, 8, ["2"])
+  hold(edit hotel, 8, ["2"], hour: 16)
   expect suite_of(["1", "2"]).holdups(hotel) == [
-    :occupied(TakenRoom { room: "1", party: 7 }),
+    :occupied(TakenRoom { room: "1", party: 7, departs_at: Moment.epoch() + 39h }),
     :dirty(DirtyRoom { room: "1" }),
-    :reserved(TakenRoom { room: "2", party: 8 }),
+    :reserved(TakenRoom { room: "2", party: 8, departs_at: Moment.epoch() + 40h }),
     :dirty(DirtyRoom { room: "2" }),
   ]
 }

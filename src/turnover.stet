@@ -41,6 +41,7 @@ type Status = held_up | released | checked_in
 data Report is Json {
   party: Int,
   arrives_at: Moment,
+  departs_at: Moment?,
   rooms: Set<Text>,
   status: Status,
   holdups: List<Holdup>,
@@ -48,7 +49,8 @@ data Report is Json {
 
 spec fn Report.describes(self, stay: Stay, hotel: Hotel) -> Bool {
   booked = Suite { party: stay.id, rooms: stay.rooms }
-  @party == stay.id and @rooms == stay.rooms and @arrives_at == stay.arrives_at and match @status {
+  has_its_times = @arrives_at == stay.arrives_at and @departs_at == stay.departs_at
+  @party == stay.id and @rooms == stay.rooms and has_its_times and match @status {
     :checked_in => stay.is_checked_in and @holdups.is_empty()
     :released => not stay.is_checked_in and booked.is_ready(hotel) and @holdups.is_empty()
     :held_up => not stay.is_checked_in
@@ -61,14 +63,14 @@ spec fn Report.describes(self, stay: Stay, hotel: Hotel) -> Bool {
 fn report_on(stay: Stay, hotel: Hotel) -> Report {
   claim result.describes(stay, hotel)
 
-  Stay { id: party, arrives_at, rooms, is_checked_in } = stay
+  Stay { id: party, arrives_at, departs_at, rooms, is_checked_in } = stay
   if is_checked_in {
-    return Report { party, arrives_at, rooms, status: :checked_in, holdups: [] }
+    return Report { party, arrives_at, departs_at, rooms, status: :checked_in, holdups: [] }
   }
 
   holdups = Suite { party, rooms }.holdups(hotel)
   status: Status = if holdups.is_empty() { :released } else { :held_up }
-  Report { party, arrives_at, rooms, status, holdups }
+  Report { party, arrives_at, departs_at, rooms, status, holdups }
 }
 
 fn list_suites(_: SignedIn<Login>, edit tx: Tx, paging: owned.Wanted<100>) -> Page<Report> {

@@ -1,8 +1,8 @@
 import keys { KeyChecks }
 import server/scenarios
 import ./scene {
-  add_clean_corridor, add_corridor, add_room, admin, arrive, clean, door_jobs, enter, entry, hire,
-  jobs_at, set_side, with_server,
+  add_clean_corridor, add_corridor, add_room, admin, arrive, clean, door_jobs, enter, entry,
+  entry_between, hire, jobs_at, set_side, with_server,
 }
 
 with scenarios
@@ -158,17 +158,17 @@ test "an old job that joins the halves of a split party gets the door locked aga
 
 // The database picks each room's holder and the program sorts the jobs, so their orders must agree.
 test "arrivals keep their order in any century or time zone, however close they are" {
-  (earlier, later) = each(
-    ("0001-01-01T00:00:00Z", "1969-12-31T23:59:59Z"),
-    ("2027-03-01T15:00:00Z", "9999-12-31T23:59:59Z"),
-    ("2027-03-02T01:00:00+14:00", "2027-03-01T01:00:00-12:00"),
-    ("2027-03-01T15:00:00.001Z", "2027-03-01T15:00:00.002Z"),
+  (earlier, later, end) = each(
+    ("0001-01-01T00:00:00Z", "1969-12-31T23:59:59Z", "1970-01-01T00:00:00Z"),
+    ("2027-03-01T15:00:00Z", "9999-12-31T23:59:59Z", "9999-12-31T23:59:59.999999Z"),
+    ("2027-03-02T01:00:00+14:00", "2027-03-01T01:00:00-12:00", "2027-03-01T13:00:01Z"),
+    ("2027-03-01T15:00:00.001Z", "2027-03-01T15:00:00.002Z", "2027-03-01T15:00:00.002001Z"),
   )
 
   with_server(() => {
     add_corridor(2, :open)
-    _ = enter_at(later, ["1", "2"])
-    first = enter_at(earlier, ["2"])
+    _ = enter_between(later, end, ["1", "2"])
+    first = enter_between(earlier, later, ["2"])
     expect jobs_at(admin(), "/jobs").map(job => job.purpose.party == first)
       == [true, true, true, false]
 
@@ -178,9 +178,8 @@ test "arrivals keep their order in any century or time zone, however close they 
   })
 }
 
-fn enter_at(arrives_at: Str, rooms: [Str]) -> Int {
-  body = json.object().put("name", "Okafor").put("arrives_at", arrives_at).put("rooms", rooms)
-  admin().post("/parties", body.finish()).int_at("id")
+fn enter_between(arrives_at: Str, departs_at: Str, rooms: [Str]) -> Int {
+  admin().post("/parties", entry_between("Okafor", rooms, arrives_at, departs_at)).int_at("id")
 }
 
 test "a suite is held up by a party on another page" {

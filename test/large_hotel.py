@@ -44,10 +44,17 @@ def add_open_door(rooms):
     call("POST", f"/rooms/{rooms[0]}/doors", door, 204)
 
 
-def enter(rooms):
+def night(day, early_by=0):
+    """Returns the times of a stay from noon on that day, less some seconds, until the morning."""
+    noon = NOON + timedelta(days=day)
+    arrives_at = noon - timedelta(seconds=early_by)
+    departs_at = noon + timedelta(hours=12)
+    return {"arrives_at": arrives_at.isoformat(), "departs_at": departs_at.isoformat()}
+
+
+def enter(rooms, day):
     # The far end of the hotel arrives first.
-    arrives_at = NOON - timedelta(seconds=int(rooms[0]))
-    party = {"name": "Okafor", "arrives_at": arrives_at.isoformat(), "rooms": rooms}
+    party = {"name": "Okafor", "rooms": rooms, **night(day, early_by=int(rooms[0]))}
     return call("POST", "/parties", party, 201)["id"]
 
 
@@ -68,13 +75,13 @@ def turn_over():
     together(add_open_door, zip(ROOMS, ROOMS[1:]))
     assert call("GET", "/spaces")["spaces"] == [ROOMS]
 
-    family = enter(ROOMS)
+    family = enter(ROOMS, day=-1)
     assert len(call("GET", f"/suites/{family}")["holdups"]) == len(ROOMS)
     together(do_job, call("GET", "/jobs")["jobs"])
     check_in(family)
 
     pairs = [ROOMS[index : index + 2] for index in range(0, len(ROOMS), 2)]
-    parties = together(enter, pairs)
+    parties = together(lambda rooms: enter(rooms, day=0), pairs)
     assert call("GET", "/jobs")["jobs"] == []
     call("POST", f"/parties/{family}/check-out", status=204)
 
@@ -93,7 +100,7 @@ def claim(job):
 
 
 def refuse_walk_in(room):
-    party = {"name": "Silva", "arrives_at": "2027-01-01T00:00:00Z", "rooms": [room]}
+    party = {"name": "Silva", "rooms": [room], **night(0)}
     assert call("POST", "/parties", party, 409)["code"] == "door_claimed"
 
 
@@ -104,7 +111,7 @@ def claim_and_open(job):
 
 
 def join_again():
-    family = enter(ROOMS)
+    family = enter(ROOMS, day=1)
     jobs = call("GET", "/jobs")["jobs"]
     together(do_job, [job for job in jobs if job["action"] == "clean"])
 
