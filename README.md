@@ -61,6 +61,11 @@ A holdup's `reason` is `occupied` or `reserved` (another party is in the room, o
 
 Accounts, rooms, parties and suites come in pages, so pass a reply's `next` as `?after=`. A write that's sent again with the same `Idempotency-Key` header is only done once, apart from replacing a token and claiming a job, which are answered afresh.
 
+## Stays
+A party has an `arrives_at` and a later `departs_at`. Its stay runs up to its departure but doesn't include it, and once it has checked in, covers all earlier time too. An entry or a rebooking that would overlap another party's stay gets 409 `room_booked`, and the message names the room and that party's id. The clock changes nothing, so guests who overstay and no-shows hold their rooms until the desk acts.
+
+**A party that was saved before stays had an end** shows no `departs_at`, and its stay has no end until it's rebooked with one. So its rooms can't be booked for any time after it arrives. Such parties may already overlap, and then take turns. To give them departures, start with the first in each room, and end its stay by the time that the next is due. If two are due at the same time, move or cancel one.
+
 ## Opening a door
 A list can go out of date, so **claim an `open` job at the door, and unlock it only if that gets 204.** Then report it. For a job to open 101's side of the door to 102:
 

@@ -10,7 +10,7 @@ import server/db { Tx }
 import server/http { SignedIn, Staff }
 import server/tables
 import server/verbs
-import ./hotel { Holder }
+import ./hotel { Turn }
 
 // ## Callers
 
@@ -169,9 +169,6 @@ pub fn stays() -> sql.Rows<Stay> {
     from {Parties.rows()}
     """
 }
-
-// A party's place in the line for one of its rooms.
-pub data Turn is Row { room: Text, holder: Holder }
 
 pub fn turns() -> sql.Rows<Turn> {
   """

@@ -101,6 +101,30 @@ test "only a manager can remove a room, and a refusal changes nothing and names 
   })
 }
 
+// An entry only works once, so the test of every route can't check these.
+test "only the desk can enter a party, and that changes no room, door or claim" {
+  with_server(() => {
+    (_, ana) = hire("ana", :housekeeper)
+    (_, dee) = hire("dee", :front_desk)
+    add_corridor(3, :locked)
+    expect enter(dee, "Okafor", ["1", "2"]).status() == 201
+    expect claim_side(ana, "1", "2").status() == 204
+
+    before = hotel_rows()
+    for room in ["2", "3"] {
+      for (client, status) in [(ana, 403), (anonymous(), 401)] {
+        reply = enter(client, "Silva", [room])
+        expect reply.status() == status and not reply.contains("Okafor")
+      }
+    }
+
+    expect hotel_rows() == before
+    id = enter(dee, "Silva", ["2", "3"], hour: 16).int_at("id")
+    expect dee.delete("/parties/{id}").status() == 204
+    expect hotel_rows() == before
+  })
+}
+
 test "a write is refused if its token is revoked or replaced while it's on its way" {
   ending = each("DELETE", "POST")
   (role, method, path, body) = each(
@@ -136,11 +160,11 @@ test "nothing that a housekeeper is sent depends on a guest's name" {
   two_worlds.run(with_server, worlds => {
     (ana_id, ana) = hire("ana", :housekeeper)
     (_, dee) = hire("dee", :front_desk)
-    add_corridor(2, :open)
+    add_corridor(3, :open)
     _ = add_room("1", ana_id)
 
     // The parties tie, and the secret names sort on either side of this one.
-    _ = enter(dee, "Okafor", ["1"])
+    _ = enter(dee, "Okafor", ["3"])
     entered = worlds.secretly_either(
       owner: dee,
       outsiders: [ana, anonymous()],

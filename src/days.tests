@@ -5,8 +5,8 @@ import random { Rng }
 import server/scenarios { Reply, TestClient, kill, start }
 import ./model { Guests, Job, Model, time_at }
 import ./scene {
-  add_room, admin, arrive, claim_side, connect, depart, entry_between, hire, jobs_at, set_side,
-  with_server,
+  add_room, admin, arrive, claim_side, connect, depart, enter_without_end, entry_between, hire,
+  jobs_at, set_side, with_server,
 }
 
 with scenarios
@@ -116,21 +116,31 @@ fn entry_for(rooms: Set<Text>, hour: Int, end: Int) -> Text {
 
 fn Model.book(edit self, rooms: Set<Text>, hour: Int, end: Int) {
   reply = admin().post("/parties", entry_for(rooms, hour, end))
+  party = Guests { id: Int.max_value(), rooms, hour, end }
   if not @is_suite(rooms) {
     expect reply.status() == 400
-  } else if @breaks_a_claim(@parties + [Guests { id: Int.max_value(), rooms, hour, end }]) {
+  } else if @clash(party) is some(clash) {
+    expect_room_booked(reply, clash)
+  } else if @breaks_a_claim(@parties + [party]) {
     expect_conflict(reply, "door_claimed")
   } else {
     expect reply.status() == 201
-    @parties.push(Guests { id: reply.int_at("id"), rooms, hour, end })
+    @parties.push(Guests { ..party, id: reply.int_at("id") })
   }
+}
+
+fn expect_room_booked(reply: Reply, clash: (Text, Int)) {
+  expect_conflict(reply, "room_booked")
+  expect reply.text_at("error").starts_with("room {clash.0} is booked by party {clash.1} ")
 }
 
 fn Model.rebook(edit self, party: Guests, rooms: Set<Text>, hour: Int, end: Int) {
   adds_to_a_stay = party.is_in and not party.rooms.has_all(rooms)
   status = if not @is_suite(rooms) { 400 } else if adds_to_a_stay { 409 } else { 204 }
-  rebooked = @without(party) + [Guests { ..party, rooms, hour, end }]
+  changed = Guests { ..party, rooms, hour, end }
+  rebooked = @without(party) + [changed]
   reply = admin().put("/parties/{party.id}", entry_for(rooms, hour, end))
+  if status == 204 and @clash(changed) is some(clash) { return expect_room_booked(reply, clash) }
   if status == 204 and @breaks_a_claim(rebooked) { return expect_conflict(reply, "door_claimed") }
   expect reply.status() == status
   if status != 204 { return }
@@ -217,6 +227,13 @@ fn Model.expect_agreement(self, ana: TestClient) {
     expect @holder(room) is some(party) and @holder(neighbor) == party
   }
 
+  // No room is sold twice, unless to a party from before stays had an end.
+  for party in @parties.filter(party => party.end is not none) {
+    for room in party.rooms {
+      expect @in_the_way(party, room).all(other => other.end is none)
+    }
+  }
+
   suites = ana.get("/suites")
   expect suites.int_at("items.size") == @parties.size
   for index, party in @by_arrival() {
@@ -288,7 +305,7 @@ fn Model.take_step(
   (room, other) = (pick(edit rng, numbers), pick(edit rng, numbers))
   (near, far) = pick(edit rng, @open_sides.keys() + [(room, other)])
   rooms = Set<Text>.of([near, far, room, other][..1 + rng.below(4)])
-  hour = 14 + rng.below(3)
+  hour = 11 + rng.below(8)
   end = hour + 1 + rng.below(2)
   is_so = rng.below(2) == 0
   chosen = copy rng.choice(@parties)
@@ -345,6 +362,17 @@ fn set_up_hotel(edit rng: Rng, has_open_doors: Bool) -> Model {
   model
 }
 
+// Adds up to three parties from before stays had an end. They may overlap any others, and may tie.
+fn Model.add_old_parties(edit self, edit rng: Rng) {
+  for _ in 0..rng.below(4) {
+    first = rng.below(4)
+    rooms = numbers[first..first + 1 + rng.below(4 - first)]
+    hour = 15 + rng.below(3)
+    id = enter_without_end("Okafor", rooms.map(room => room[..]), hour)
+    @parties.push(Guests { id, rooms: Set.of(rooms), hour, end: none })
+  }
+}
+
 // Takes some steps, and then has every party check in and out.
 fn Model.play_day(edit self, steps: [Step], staff: [Worker], edit rng: Rng) {
   ana = staff[0].client
@@ -369,6 +397,7 @@ test "the server agrees with the model, and every party gets its turn" (seed: u6
   with_server(() => {
     staff = [housekeeper("ana"), housekeeper("bo"), manager()]
     var rng = random.new(seed), model = set_up_hotel(edit rng, has_open_doors: true)
+    model.add_old_parties(edit rng)
     model.play_day(any_steps, staff, edit rng)
   })
 }
@@ -379,6 +408,7 @@ test "a claimed door stays within one party's rooms, whatever the desk does" (se
     staff = [housekeeper("ana"), housekeeper("bo"), manager()]
     var rng = random.new(seed), model = set_up_hotel(edit rng, has_open_doors: false)
     model.book(Set.of(numbers[..2 + rng.below(3)]), hour: 15, end: 16)
+    model.add_old_parties(edit rng)
     model.claim_side("1", "2", staff[0])
     model.play_day(steps_around_claims, staff, edit rng)
   })

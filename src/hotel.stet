@@ -10,6 +10,9 @@ pub Position is Row
 // The party that's in a room, or else the next that's due in it.
 pub data Holder is Row { party: Int, arrives_at: Moment, departs_at: Moment?, is_checked_in: Bool }
 
+// A party's place in the line for one of its rooms.
+pub data Turn is Row { room: Text, holder: Holder }
+
 pub data Room {
   is_clean: Bool = false,
   housekeeper: Int? = none,

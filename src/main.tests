@@ -35,15 +35,22 @@ test "when a walk-in races a booked party for a room, just one of them gets it" 
     add_corridor(1, :locked)
     _ = clean(admin(), "1")
     booked = enter(admin(), "Okafor", ["1"], hour: 16).int_at("id")
-    statuses = simulate(
+    (checked_in, walked_in) = simulate(
       only: [],
       () => tasks.all(
-        () => arrive(booked).status(),
-        () => arrive(enter(admin(), "Silva", ["1"], hour: 9).int_at("id")).status(),
+        () => arrive(booked),
+        () => {
+          entered = enter(admin(), "Silva", ["1"], hour: 9)
+          if entered.status() == 201 { arrive(entered.int_at("id")) } else { entered }
+        },
       ),
     )
 
-    expect statuses is (204, 409) | (409, 204)
+    if checked_in.status() == 204 {
+      expect walked_in.text_at("code") == "room_booked"
+    } else {
+      expect checked_in.text_at("code") == "not_released" and walked_in.status() == 204
+    }
   })
 }
 
@@ -126,7 +133,7 @@ test "a check-in that races the last guests' check-out never gets their room" {
     leaving = enter(admin(), "Okafor", ["1"]).int_at("id")
     expect arrive(leaving).status() == 204
     _ = clean(admin(), "1")
-    next = enter(admin(), "Silva", ["1"]).int_at("id")
+    next = enter(admin(), "Silva", ["1"], hour: 16).int_at("id")
     statuses = simulate(
       only: [],
       () => tasks.all(() => arrive(next).status(), () => depart(leaving).status()),

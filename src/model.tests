@@ -61,6 +61,24 @@ pub fn Model.holder(self, room: Text) -> Guests? {
 
 fn Model.is_occupied(self, room: Text) -> Bool { @holder(room)?.is_in == true }
 
+fn Guests.stays_at(self, hour: Int) -> Bool { (@is_in or @hour <= hour) and hour < (@end else 24) }
+
+// Returns the other parties whose stays in the room share an hour with this one, earliest first.
+pub fn Model.in_the_way(self, party: Guests, room: Text) -> List<Guests> {
+  hours = List.filled_by(24, hour => hour).filter(hour => party.stays_at(hour))
+  others = @by_arrival().filter(other => {
+    other.id != party.id and other.rooms.has(room) and hours.any(hour => other.stays_at(hour))
+  })
+
+  others.filter(other => other.is_in) + others.filter(other => not other.is_in)
+}
+
+// Returns the lowest room that the party can't have, and the id of the earliest that's in its way.
+pub fn Model.clash(self, party: Guests) -> (Text, Int)? {
+  rooms = @rooms().filter(room => party.rooms.has(room))
+  rooms.filter_map(room => (room, (try @in_the_way(party, room).first()).id)).first()
+}
+
 // Returns true if these bookings would cost a party a room while one of its doors is claimed.
 pub fn Model.breaks_a_claim(self, parties: List<Guests>) -> Bool {
   changed = Model { ..self, parties }

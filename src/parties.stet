@@ -10,7 +10,7 @@ import server/verbs { Verbs }
 import ./access { Claimant, Desk, Login, Stay }
 import ./accounts { Added, Name }
 import ./door_claims { Claim }
-import ./period
+import ./period { Period }
 import ./rooms { RoomNumber }
 import ./snapshot
 import ./suite { Suite }
@@ -54,8 +54,19 @@ fn show_party(desk: Desk, edit tx: Tx, id: Int) -> Party {
 type RoomNumbers = List<RoomNumber> where it.size > 0, "can't be empty"
 data Entry is Json { name: Name, arrives_at: Moment, departs_at: Moment, rooms: RoomNumbers }
 
+spec fn Entry.period(self, is_checked_in: Bool) -> Period {
+  Period { arrives_at: @arrives_at, departs_at: @departs_at, is_checked_in }
+}
+
 fn add_party(desk: Desk, edit tx: Tx, entry: Entry) -> Created<Added> {
   claim before book(_, _, _, booked) { last as_suite returned checked and booked == checked }
+
+  claim before book(_, _, _, booked) {
+    last refuse_overlap(_, party, cleared, times) returned _
+      and party is none
+      and cleared == booked
+      and times == entry.period(is_checked_in: false)
+  }
 
   // The party whose id the desk is given has all of the rooms that it asked for.
   claim if succeeds {
@@ -65,6 +76,7 @@ fn add_party(desk: Desk, edit tx: Tx, entry: Entry) -> Created<Added> {
 
   asked = period.between(entry.arrives_at, entry.departs_at)
   rooms = as_suite(edit tx, entry.rooms)
+  refuse_overlap(edit tx, none, rooms, asked)
   keeping_claims(desk, edit tx, same => {
     added = row.required(same.execute_one<Added>("""
       insert into {access.parties_to_change(desk)} (name, arrives_at, departs_at)
@@ -85,6 +97,16 @@ fn rebook(desk: Desk, edit tx: Tx, id: Int, entry: Entry) {
       and (added.is_empty() or not saved.is_checked_in)
   }
 
+  // The new times are checked in the rooms that it keeps, as well as in those that it adds.
+  claim before book(_, _, party, _) {
+    last find_stay(id: party) returned saved
+      and last as_suite returned checked
+      and last refuse_overlap(_, asker, cleared, times) returned _
+      and asker == party
+      and cleared == checked
+      and times == entry.period(saved.is_checked_in)
+  }
+
   // The party gets each room that it asked for and didn't have.
   claim if succeeds {
     last find_stay(id: id) returned saved
@@ -101,6 +123,7 @@ fn rebook(desk: Desk, edit tx: Tx, id: Int, entry: Entry) {
     access.mark_dirty(desk, edit tx, given_up)
   }
 
+  refuse_overlap(edit tx, id, rooms, Period { ..asked, is_checked_in: stay.is_checked_in })
   keeping_claims(desk, edit tx, same => {
     same.must_change("""
       update {access.parties_to_change(desk)}
@@ -112,6 +135,18 @@ fn rebook(desk: Desk, edit tx: Tx, id: Int, entry: Entry) {
     same.execute("delete from {bookings} where party = {id} and room = any({given_up})")
     book(desk, edit same, id, rooms.difference(stay.rooms))
   })
+}
+
+fn refuse_overlap(edit tx: Tx, party: Int?, rooms: Set<Text>, asked: Period) {
+  claim if succeeds { snapshot.turns_in(numbers: rooms) returned _ }
+  claim if last snapshot.turns_in returned turns { succeeds == asked.is_clear_of(party, turns) }
+
+  turn = asked.first_in_the_way(party, snapshot.turns_in(edit tx, rooms)) else return
+  fail error.with_sentence(
+    error.conflict(code: "room_booked"),
+    `room {room} is booked by party {party} for some of that time`,
+    [("room", turn.room), ("party", "{turn.holder.party}")],
+  )
 }
 
 // Makes a change to the bookings, and then fails, which undoes it, if it has cost a party a room

@@ -2,8 +2,8 @@ import keys { KeyChecks }
 import server/scenarios
 import server/test_db
 import ./scene {
-  add_corridor, admin, arrive, clean, depart, enter, entry, entry_between, hire, hotel_rows, march,
-  set_side, with_server,
+  add_corridor, admin, arrive, clean, depart, enter, enter_without_end, entry, entry_between, hire,
+  hotel_rows, march, set_side, with_server,
 }
 
 with scenarios
@@ -107,7 +107,7 @@ test "a room that's cleaned during a stay is still occupied, and is dirty afterw
     staying = enter(admin(), "Okafor", ["1"], hour: 16).int_at("id")
     expect arrive(staying).status() == 204
 
-    next = enter(admin(), "Silva", ["1"], hour: 14).int_at("id")
+    next = enter(admin(), "Silva", ["1"], hour: 17).int_at("id")
     _ = clean(admin(), "1")
     expect admin().get("/suites/{next}").text_at("holdups.0.reason") == "occupied"
     expect arrive(next).text_at("code") == "not_released"
@@ -120,7 +120,7 @@ test "a room that's cleaned during a stay is still occupied, and is dirty afterw
 test "the database refuses two parties in one room" {
   with_server(() => {
     add_corridor(1, :locked)
-    for name in ["Okafor", "Silva"] { _ = enter(admin(), name, ["1"]) }
+    for name in ["Okafor", "Silva"] { _ = enter_without_end(name, ["1"]) }
     with db.Pool = db.new_pool(), db.Db = test_db.of_scene() {
       expect db.execute("update party set is_checked_in = true where id = 1") == 1
       expect db.execute("update party set is_checked_in = true where id = 2") fails error.Error {

@@ -2,6 +2,7 @@
 import json
 import keys { FakeKeys }
 import server/db { Schema }
+import server/row
 import server/scenarios { Reply, TestClient, as_user }
 import server/test_db
 import ./access { Role }
@@ -88,6 +89,19 @@ pub fn enter(client: TestClient, name: Str, rooms: [Str], hour: Int = 15) -> Rep
   client.post("/parties", entry(name, rooms, hour))
 }
 
+// Adds a party as the service saved them before stays had an end, and returns its id.
+pub fn enter_without_end(name: Str, rooms: [Str], hour: Int = 15) -> Int {
+  with db.Pool = db.new_pool(), db.Db = test_db.of_scene() {
+    row.required(db.execute_one<Int>("""
+      with added as (
+        insert into party (name, arrives_at) values ({name}, {march(1, hour)}::text::timestamptz)
+        returning id),
+      booked as (insert into booking select id, unnest({rooms}::text[]) from added)
+      select id from added
+      """))
+  }
+}
+
 pub fn arrive(party: Int) -> Reply { admin().post("/parties/{party}/check-in", "") }
 pub fn depart(party: Int) -> Reply { admin().post("/parties/{party}/check-out", "") }
 
@@ -109,3 +123,28 @@ pub fn door_jobs() -> List<Text> {
     "{job.purpose.kind.name} {job.action.name} {job.room}>{try job.door_to}"
   })
 }
+
+// ## A hotel for stays of several days
+
+// Rooms 101 to 105 connect in a row, 201 connects to 202, and 301 has no door. All are clean and
+// Ana's, and all doors are locked. Returns Ana, whose id is 2, and the front desk.
+pub fn open_hotel() -> (TestClient, TestClient) {
+  (ana_id, ana) = hire("Ana", :housekeeper)
+  for room in [101, 102, 103, 104, 105, 201, 202, 301] {
+    expect add_room("{room}", ana_id).status() == 204 and clean(ana, "{room}").status() == 204
+  }
+
+  for room in [101, 102, 103, 104, 201] {
+    expect connect("{room}", "{room + 1}", :locked).status() == 204
+  }
+
+  (ana, hire("Dee", :front_desk).1)
+}
+
+// The stay is from 15:00 on one day in March to 11:00 on another.
+pub fn nights(rooms: [Str], from: Int, to: Int) -> Text {
+  entry_between("Okafor", rooms, march(from, 15), march(to, 11))
+}
+
+// Enters a party, and returns its id.
+pub fn book(entry: Str) -> Int { admin().post("/parties", entry).int_at("id") }

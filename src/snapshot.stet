@@ -1,8 +1,8 @@
 // Reads the tables into a Hotel.
 import sql { Row }
 import server/db { Tx }
-import ./access { Turn }
-import ./hotel { Hotel, Position, Room }
+import ./access
+import ./hotel { Hotel, Position, Room, Turn }
 import ./rooms { RoomRow }
 
 pub fn whole(edit tx: Tx) -> Hotel { load(edit tx, access.rooms()) }
@@ -22,6 +22,11 @@ pub fn around_suites(edit tx: Tx, numbers: Set<Text>) -> Hotel {
     """)
 
   around(edit tx, numbers.union(Set.of(booked)))
+}
+
+// Returns every booking of these rooms.
+pub fn turns_in(edit tx: Tx, numbers: Set<Text>) -> List<Turn> {
+  tx.all<Turn>("select * from {access.turns()} turn where room = any({numbers})")
 }
 
 pub data SideRow is Row { room: Text, neighbor: Text, position: Position }

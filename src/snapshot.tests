@@ -1,7 +1,9 @@
 import keys { KeyChecks }
 import server/scenarios
 import server/test_db
-import ./scene { add_corridor, admin, arrive, clean, connect, enter, set_side, with_server }
+import ./scene {
+  add_corridor, admin, arrive, clean, connect, enter, enter_without_end, set_side, with_server,
+}
 
 with scenarios
 with Keys, KeyChecks = scene.fake_keys()
@@ -17,7 +19,7 @@ test "any set of rooms is loaded with its neighbors, just as they are in the who
 
     for room in ["2", "6"] { expect clean(admin(), room).status() == 204 }
     expect arrive(enter(admin(), "Okafor", ["6"]).int_at("id")).status() == 204
-    expect enter(admin(), "Silva", ["4", "5", "6"], hour: 14).status() == 201
+    _ = enter_without_end("Silva", ["4", "5", "6"], hour: 14)
     expect enter(admin(), "Tanaka", ["2", "4"], hour: 13).status() == 201
 
     with db.Pool = db.new_pool(), db.Db = test_db.of_scene() {
@@ -44,8 +46,8 @@ test "any set of rooms is loaded with its neighbors, just as they are in the who
 test "a room is loaded with every suite that has it, whoever holds it, and with their neighbors" {
   with_server(() => {
     add_corridor(7, :locked)
-    for rooms in [["2", "3"], ["3", "4"], ["4", "5"]] {
-      expect enter(admin(), "Okafor", rooms).status() == 201
+    for index, rooms in [["2", "3"], ["3", "4"], ["4", "5"]] {
+      expect enter(admin(), "Okafor", rooms, hour: 15 + index).status() == 201
     }
 
     with db.Pool = db.new_pool(), db.Db = test_db.of_scene() {

@@ -1,8 +1,8 @@
 import keys { KeyChecks }
 import server/scenarios
 import ./scene {
-  add_clean_corridor, add_corridor, add_room, admin, arrive, clean, door_jobs, enter, entry,
-  entry_between, hire, jobs_at, set_side, with_server,
+  add_clean_corridor, add_corridor, add_room, admin, arrive, clean, door_jobs, enter,
+  enter_without_end, entry, entry_between, hire, jobs_at, set_side, with_server,
 }
 
 with scenarios
@@ -55,7 +55,7 @@ test "a room goes to the earliest arrival, and in a tie to the party that was en
   with_server(() => {
     add_corridor(1, :locked)
     _ = clean(admin(), "1")
-    ids = [16, 14, 14].map(hour => enter(admin(), "Okafor", ["1"], hour).int_at("id"))
+    ids = [16, 14, 14].map(hour => enter_without_end("Okafor", ["1"], hour))
 
     suites = admin().get("/suites")
     expect suites.int_at("items.0.party") == ids[1]
@@ -186,7 +186,7 @@ test "a suite is held up by a party on another page" {
   with_server(() => {
     add_corridor(1, :locked)
     _ = clean(admin(), "1")
-    ids = [15, 15].map(hour => enter(admin(), "Okafor", ["1"], hour).int_at("id"))
+    ids = [15, 15].map(hour => enter_without_end("Okafor", ["1"], hour))
 
     page = admin().get("/suites?limit=1&after={admin().get("/suites?limit=1").text_at("next")}")
     expect page.int_at("items.0.party") == ids[1]
