@@ -98,5 +98,33 @@ pub Migrations is db.Schema {
           constraint departs_after_arriving check (departs_at > arrives_at)
         """,
     ).block_rollback(),
+    // These check only the row that's written. `always` would check every pair in its rooms.
+    db_rules.on_insert("new_booking_overlaps_none", "booking", booking_overlaps_none),
+    db_rules.on_update("moved_booking_overlaps_none", "booking", booking_overlaps_none),
+    db_rules.on_update(
+      "changed_stay_overlaps_none",
+      "party",
+      """
+        not exists (
+          select 1 from booking own
+          join booking sharing on sharing.room = own.room
+          join party other on other.id = sharing.party
+          where own.party = new.id and other.id <> new.id
+            and new.departs_at is not null and other.departs_at is not null
+            and (new.is_checked_in or new.arrives_at < other.departs_at)
+            and (other.is_checked_in or other.arrives_at < new.departs_at))
+        """,
+    ),
   ]
 }
+
+// This is part of two steps, so it can't be edited either.
+const booking_overlaps_none: Literal = """
+  not exists (
+    select 1 from party own, booking sharing
+    join party other on other.id = sharing.party
+    where own.id = new.party and sharing.room = new.room and other.id <> own.id
+      and own.departs_at is not null and other.departs_at is not null
+      and (own.is_checked_in or own.arrives_at < other.departs_at)
+      and (other.is_checked_in or other.arrives_at < own.departs_at))
+  """

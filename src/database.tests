@@ -45,3 +45,28 @@ test "the database refuses to part the two rooms of a claimed door" {
     }
   })
 }
+
+test "the database refuses overlapping stays in one room, and one that ends before it begins" {
+  with_server(() => {
+    add_corridor(2, :locked)
+    for (room, hour) in [("1", 15), ("1", 16), ("2", 15)] {
+      expect enter(admin(), "Okafor", [room], hour).status() == 201
+    }
+
+    statement: sql.Statement = match each(0..5) {
+      0 => "update party set departs_at = departs_at + interval '1 microsecond' where id = 1"
+      1 => "update party set arrives_at = arrives_at - interval '1 microsecond' where id = 2"
+      2 => "update party set is_checked_in = true where id = 2"
+      3 => "insert into booking values (3, '1')"
+      else => "update booking set room = '1' where party = 3"
+    }
+
+    with db.Pool = db.new_pool(), db.Db = test_db.of_scene() {
+      expect db.execute(statement) fails error.Error { status: 500, .. }
+      expect db.execute("update party set departs_at = arrives_at") fails error.Error {
+        cause: :constraint("departs_after_arriving"),
+        ..,
+      }
+    }
+  })
+}

@@ -3,8 +3,8 @@ import keys { KeyChecks }
 import tasks
 import server/scenarios
 import ./scene {
-  add_corridor, admin, arrive, claim_side, clean, connect, depart, door_jobs, enter, entry, hire,
-  set_side, with_server, with_token,
+  add_corridor, admin, arrive, claim_side, clean, connect, depart, door_jobs, book, enter, entry,
+  hire, nights, open_hotel, set_side, with_server, with_token,
 }
 
 with scenarios
@@ -51,6 +51,41 @@ test "when a walk-in races a booked party for a room, just one of them gets it" 
     } else {
       expect checked_in.text_at("code") == "not_released" and walked_in.status() == 204
     }
+  })
+}
+
+test "when a longer stay races an entry for the extra night, just one of them succeeds" {
+  set_time_limit(120s)
+  with_server(() => {
+    (_, dee) = open_hotel()
+    staying = book(nights(["101"], 1, 3))
+    expect arrive(staying).status() == 204
+    (lengthened, entered) = simulate(
+      only: [],
+      () => tasks.all(
+        () => dee.put("/parties/{staying}", nights(["101"], 1, 5)),
+        () => dee.post("/parties", nights(["101"], 4, 6)),
+      ),
+    )
+
+    if dee.get("/parties").int_at("items.size") == 1 {
+      expect lengthened.status() == 204 and entered.text_at("code") == "room_booked"
+    } else {
+      expect lengthened.text_at("code") == "room_booked" and entered.status() == 201
+    }
+  })
+}
+
+test "when two entries race for one night in a room, just one of them succeeds" {
+  set_time_limit(120s)
+  with_server(() => {
+    (_, dee) = open_hotel()
+    replies =
+      simulate(only: [], () => tasks.map_index(2, _ => dee.post("/parties", nights(["301"], 1, 2))))
+
+    winner = if replies[0].status() == 201 { 0 } else { 1 }
+    expect replies[winner].status() == 201 and replies[1 - winner].text_at("code") == "room_booked"
+    expect dee.get("/parties").int_at("items.size") == 1
   })
 }
 
