@@ -47,6 +47,7 @@ An account's role is `housekeeper`, `front_desk` or `manager`. A manager may use
 | | `POST /rooms/:room/doors/:neighbor/claim` | Claims the job to open that room's side of a door |
 | | `PUT /rooms/:room/doors/:neighbor` | Reports that room's side of a door `open` or `locked` |
 | Front desk | `GET`, `POST /parties` | Lists parties, or enters one |
+| | `GET /vacancies?size=…&arrives_at=…&departs_at=…` | Offers connecting rooms that are free for that stay |
 | | `GET`, `PUT`, `DELETE /parties/:id` | Shows, rebooks or cancels a party |
 | | `POST /parties/:id/check-in`, `…/check-out` | Checks a party in, if its suite is released, or out |
 | Managers | `PUT`, `DELETE /rooms/:room` | Adds or reassigns a room, or removes it |
@@ -63,6 +64,11 @@ Accounts, rooms, parties and suites come in pages, so pass a reply's `next` as `
 
 ## Stays
 A party has an `arrives_at` and a later `departs_at`. Its stay runs up to its departure but doesn't include it, and once it has checked in, covers all earlier time too. An entry or a rebooking that would overlap another party's stay gets 409 `room_booked`, and the message names the room and that party's id. The clock changes nothing, so guests who overstay and no-shows hold their rooms until the desk acts.
+
+To find rooms, ask `/vacancies`. Free rooms that connect through free rooms form a group, and each group of at least `size` gives one offer, smallest group first. Its `among` is the whole group, and its `rooms` start from the lowest and keep adding the lowest that's next door. An offer holds nothing, so enter the party to get the rooms. In a query, write a time zone's `+` as `%2B`.
+
+    api GET '/vacancies?size=2&arrives_at=2027-03-03T15:00:00Z&departs_at=2027-03-04T11:00:00Z'
+    {"vacancies":[{"rooms":["101","102"],"among":["101","102","103"]}]}
 
 **A party that was saved before stays had an end** shows no `departs_at`, and its stay has no end until it's rebooked with one. So its rooms can't be booked for any time after it arrives. Such parties may already overlap, and then take turns. To give them departures, start with the first in each room, and end its stay by the time that the next is due. If two are due at the same time, move or cancel one.
 

@@ -134,6 +134,14 @@ fn expect_room_booked(reply: Reply, clash: (Text, Int)) {
   expect reply.text_at("error").starts_with("room {clash.0} is booked by party {clash.1} ")
 }
 
+// Asks for rooms, and books the first that are offered.
+fn Model.book_an_offer(edit self, size: Int, hour: Int, end: Int) {
+  reply = admin().get("/vacancies?size={size}&arrives_at={time_at(hour)}&departs_at={time_at(end)}")
+  offers = @offers(size, hour, end)
+  expect reply.json_at("vacancies") == json.encode(offers)
+  if offers.first() is some(offer) { @book(Set.of(offer.rooms), hour, end) }
+}
+
 fn Model.rebook(edit self, party: Guests, rooms: Set<Text>, hour: Int, end: Int) {
   adds_to_a_stay = party.is_in and not party.rooms.has_all(rooms)
   status = if not @is_suite(rooms) { 400 } else if adds_to_a_stay { 409 } else { 204 }
@@ -263,6 +271,7 @@ type Step =
   | report_claimed_side
   | report_cleaning
   | book
+  | book_an_offer
   | rebook
   | give_up_a_room
   | cancel
@@ -275,7 +284,7 @@ type Step =
 
 // The commoner steps are listed again, so that the hotel fills up.
 const any_steps: List<Step> =
-  Step.all + [:book, :book, :book, :add_door, :report_side, :claim_side, :turn_over]
+  Step.all + [:book, :book, :book, :book_an_offer, :add_door, :report_side, :claim_side, :turn_over]
 
 const steps_around_claims: List<Step> = [
   :claim_side,
@@ -285,6 +294,7 @@ const steps_around_claims: List<Step> = [
   :turn_over,
   :book,
   :book,
+  :book_an_offer,
   :rebook,
   :rebook,
   :give_up_a_room,
@@ -338,6 +348,7 @@ fn Model.take_step(
       kill()
       start([])
     }
+    (:book_an_offer, _) => @book_an_offer(rooms.size, hour, end)
     (:book, _) | (_, none) => @book(rooms, hour, end)
     (:rebook, some(party)) => @rebook(party, rooms, hour, end)
     (:give_up_a_room, some(party)) => {

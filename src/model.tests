@@ -131,6 +131,31 @@ pub fn Model.status(self, party: Guests) -> Text {
   if @holdups(party).is_empty() { "released" } else { "held_up" }
 }
 
+// ## Finding rooms
+
+pub data Offer is json.Json { rooms: List<Text>, among: List<Text> }
+
+pub fn Model.offers(self, size: Int, hour: Int, end: Int) -> List<Offer> {
+  asking = Guests { id: 0, rooms: Set(), hour, end }
+  @offers_among(@rooms().filter(room => @in_the_way(asking, room).is_empty()), size)
+}
+
+pub fn Model.offers_among(self, free: [Text], size: Int) -> List<Offer> {
+  var offers = List<Offer>()
+  for among in split(free, (room, neighbor) => @has_door(room, neighbor)) {
+    if among.size < size { continue }
+    var rooms: List<Text> = [among[0]]
+    while rooms.size < size {
+      next_door = among.filter(room => rooms.any(chosen => @has_door(room, chosen)))
+      rooms.push(next_door.filter(room => not rooms.has(room))[0])
+    }
+
+    offers.push(Offer { rooms: rooms.sorted(), among })
+  }
+
+  offers.sorted_by(offer => offer.among.size)
+}
+
 // ## Jobs
 
 // The cases of these two are in the order that they're listed in.

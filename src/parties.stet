@@ -14,10 +14,12 @@ import ./period { Period }
 import ./rooms { RoomNumber }
 import ./snapshot
 import ./suite { Suite }
+import ./vacancies { Offer }
 
 pub fn add_routes(edit router: http.Router<Login>) {
   router.read("GET /parties", list_parties)
   router.query("GET /parties/:id", show_party)
+  router.query("GET /vacancies", list_vacancies)
   router.with_errors(send_sentence, group => {
     group.change("POST /parties", add_party)
     group.change("PUT /parties/:id", rebook)
@@ -49,6 +51,17 @@ fn list_parties(desk: Desk, paging: owned.Wanted<100>) -> Page<Party> {
 
 fn show_party(desk: Desk, edit tx: Tx, id: Int) -> Party {
   error.found(tx.find<Party>(with_names(desk), id))
+}
+
+type RoomCount = Int where it >= 1
+data Search is http.Query { size: RoomCount, arrives_at: Moment, departs_at: Moment }
+data VacancyList is Json { vacancies: List<Offer> }
+
+fn list_vacancies(_: Desk, edit tx: Tx, search: Search) -> VacancyList {
+  asked = period.between(search.arrives_at, search.departs_at)
+  hotel = snapshot.whole(edit tx)
+  free = vacancies.free_rooms(hotel, snapshot.turns_in(edit tx, Set.of(hotel.rooms.keys())), asked)
+  VacancyList { vacancies: vacancies.offers(hotel, free, search.size) }
 }
 
 type RoomNumbers = List<RoomNumber> where it.size > 0, "can't be empty"
