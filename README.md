@@ -41,6 +41,7 @@ An account's role is `housekeeper`, `front_desk` or `manager`. A manager may use
 |-|-|-|
 | All staff | `GET /jobs/mine`, `GET /jobs` | Lists the caller's jobs, or everyone's, in the order to do them |
 | | `GET /suites`, `GET /suites/:party` | Says if a suite is `held_up`, `released` or `checked_in`, and what holds it up |
+| | `GET /departures?until=…` | Lists the occupied rooms that are due out by then, and who needs each next |
 | | `GET /spaces` | Groups the rooms that open doors really join |
 | | `GET /rooms`, `GET /rooms/:room/doors` | Shows what was last reported, and `claimed_by` if a door's `this_side` is claimed |
 | Housekeepers | `PUT /rooms/:room/cleaning` | Reports a room clean or dirty |
@@ -69,6 +70,8 @@ To find rooms, ask `/vacancies`. Free rooms that connect through free rooms form
 
     api GET '/vacancies?size=2&arrives_at=2027-03-03T15:00:00Z&departs_at=2027-03-04T11:00:00Z'
     {"vacancies":[{"rooms":["101","102"],"among":["101","102","103"]}]}
+
+To see a turnover coming, ask `/departures`. It lists each room of a checked-in party that's due to leave at or before `until`, with the `party`, its `departs_at` and any `housekeeper`. If another party would then hold the room, `next` gives its `party`, `arrives_at` and `rooms`. The earliest next arrival comes first and rooms with none come last, and ties go to the earlier departure and then the lowest room. The job to clean a room is still only listed at check-out.
 
 **A party that was saved before stays had an end** shows no `departs_at`, and its stay has no end until it's rebooked with one. So its rooms can't be booked for any time after it arrives. Such parties may already overlap, and then take turns. To give them departures, start with the first in each room, and end its stay by the time that the next is due. If two are due at the same time, move or cancel one.
 

@@ -219,6 +219,11 @@ fn Model.expect_agreement(self, ana: TestClient) {
   expect_jobs(jobs_at(ana, "/jobs/mine"), @jobs().filter(job => job.housekeeper == ana_id))
   expect ana.get("/spaces").json_at("spaces") == json.encode(@spaces_among(@rooms()))
 
+  for until in [15, 23] {
+    expect ana.get("/departures?until={time_at(until)}").json_at("departures")
+      == json.encode(@departures(until))
+  }
+
   rooms = ana.get("/rooms")
   for index, room in @rooms() {
     expect rooms.json_at("items.{index}.is_clean") == "{@clean_rooms.has(room)}"

@@ -156,6 +156,37 @@ pub fn Model.offers_among(self, free: [Text], size: Int) -> List<Offer> {
   offers.sorted_by(offer => offer.among.size)
 }
 
+// ## Rooms due out
+
+pub data Next { party: Int, arrives_at: Text, rooms: List<Text> }
+pub data Departure { room: Text, party: Int, departs_at: Text, housekeeper: Int?, next: Next? }
+pub Departure is json.Json
+
+pub fn Model.departures(self, until: Int) -> List<Departure> {
+  var departures = List<Departure>()
+  for party in @parties {
+    end = party.end else continue
+    if not party.is_in or end > until { continue }
+    afterward = Model { ..self, parties: @parties.filter(other => other.id != party.id) }
+    for room in party.rooms {
+      next = afterward.holder(room).map(due => {
+        Next { party: due.id, arrives_at: time_at(due.hour), rooms: due.rooms.keys().sorted() }
+      })
+
+      housekeeper = @housekeepers.get(room) else panic("a booked room exists")
+      departures.push(Departure {
+        room,
+        party: party.id,
+        departs_at: time_at(end),
+        housekeeper,
+        next,
+      })
+    }
+  }
+
+  departures.sorted_by(due => (due.next?.arrives_at else "never", due.departs_at, due.room))
+}
+
 // ## Jobs
 
 // The cases of these two are in the order that they're listed in.

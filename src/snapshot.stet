@@ -1,7 +1,8 @@
 // Reads the tables into a Hotel.
 import sql { Row }
 import server/db { Tx }
-import ./access
+import ./access { Stay }
+import ./departures { Next }
 import ./hotel { Hotel, Position, Room, Turn }
 import ./rooms { RoomRow }
 
@@ -27,6 +28,25 @@ pub fn around_suites(edit tx: Tx, numbers: Set<Text>) -> Hotel {
 // Returns every booking of these rooms.
 pub fn turns_in(edit tx: Tx, numbers: Set<Text>) -> List<Turn> {
   tx.all<Turn>("select * from {access.turns()} turn where room = any({numbers})")
+}
+
+// Returns who would hold each occupied room once its guests had checked out, by the room.
+pub fn next_in_line(edit tx: Tx) -> Map<Text, Frozen<Next>> {
+  turns = tx.all<Turn>("""
+    select distinct on (room) * from {access.turns()} turn
+    where not is_checked_in
+      and room in (select staying.room from {access.turns()} staying where staying.is_checked_in)
+    order by room, arrives_at, party
+    """)
+
+  ids = Set.of(turns.map(turn => turn.holder.party))
+  stays = tx.all<Stay>("select * from {access.stays()} stay where id = any({ids})")
+  by_id = Map.of(stays, stay => {
+    next = Next { party: stay.id, arrives_at: stay.arrives_at, rooms: stay.rooms.keys() }
+    (stay.id, Frozen.of(next))
+  })
+
+  Map.of(turns, turn => (turn.room, by_id.get(turn.holder.party) else panic("it was loaded")))
 }
 
 pub data SideRow is Row { room: Text, neighbor: Text, position: Position }

@@ -5,6 +5,7 @@ import server/http { SignedIn }
 import server/owned
 import server/verbs { Verbs }
 import ./access { Login, Stay }
+import ./departures { Departure }
 import ./hotel { Hotel }
 import ./jobs { Job }
 import ./parties
@@ -16,6 +17,7 @@ pub fn add_routes(edit router: http.Router<Login>) {
   router.query("GET /jobs/mine", list_own_jobs)
   router.query("GET /suites", list_suites)
   router.query("GET /suites/:party", show_suite)
+  router.query("GET /departures", list_departures)
 }
 
 data JobList is Json { jobs: List<Job> }
@@ -98,4 +100,19 @@ fn show_suite(_: SignedIn<Login>, edit tx: Tx, party: Int) -> Report {
 
   stay = parties.find_stay(edit tx, party)
   report_on(stay, snapshot.around(edit tx, stay.rooms))
+}
+
+data Horizon is http.Query { until: Moment }
+data DepartureList is Json { departures: List<Departure> }
+
+fn list_departures(_: SignedIn<Login>, edit tx: Tx, horizon: Horizon) -> DepartureList {
+  claim if succeeds {
+    last snapshot.whole returned hotel
+      and last snapshot.next_in_line returned next_in
+      and result.departures == departures.due_out(hotel, next_in, horizon.until)
+  }
+
+  hotel = snapshot.whole(edit tx)
+  next_in = snapshot.next_in_line(edit tx)
+  DepartureList { departures: departures.due_out(hotel, next_in, horizon.until) }
 }
