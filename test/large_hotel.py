@@ -3,6 +3,7 @@
 
 Yesterday the whole hotel was one suite. Today it's a party in every two rooms.
 Tomorrow it's one suite again, and its doors are claimed as the desk tries to give rooms away.
+After that, the desk's callers all try to sell the same night.
 Set ROOMS to try another size.
 """
 import http.client
@@ -14,6 +15,7 @@ import threading
 import time
 from concurrent.futures import ThreadPoolExecutor
 from datetime import datetime, timedelta, timezone
+from urllib.parse import urlencode
 
 ROOMS = [f"{number:05}" for number in range(int(os.environ.get("ROOMS", 1000)))]
 TOKEN = secrets.token_hex(16)
@@ -21,7 +23,7 @@ NOON = datetime(2027, 3, 1, 12, tzinfo=timezone.utc)
 caller = threading.local()
 
 
-def call(method, path, body=None, status=200):
+def send(method, path, body=None):
     if not hasattr(caller, "connection"):
         connection = http.client.HTTPConnection("127.0.0.1", int(os.environ["PORT"]), timeout=60)
         connection.connect()
@@ -30,8 +32,13 @@ def call(method, path, body=None, status=200):
     caller.connection.request(method, path, None if body is None else json.dumps(body), headers)
     reply = caller.connection.getresponse()
     text = reply.read()
-    assert reply.status == status, (method, path, reply.status, text)
-    return json.loads(text) if text else None
+    return reply.status, json.loads(text) if text else None
+
+
+def call(method, path, body=None, status=200):
+    reply = send(method, path, body)
+    assert reply[0] == status, (method, path, reply)
+    return reply[1]
 
 
 def together(work, items):
@@ -58,6 +65,14 @@ def enter(rooms, day):
     return call("POST", "/parties", party, 201)["id"]
 
 
+def offers(size, day):
+    return call("GET", "/vacancies?" + urlencode({"size": size, **night(day)}))["vacancies"]
+
+
+def due_out():
+    return call("GET", "/departures?until=2027-04-01T00:00:00Z")["departures"]
+
+
 def check_in(party):
     call("POST", f"/parties/{party}/check-in", status=204)
 
@@ -75,6 +90,7 @@ def turn_over():
     together(add_open_door, zip(ROOMS, ROOMS[1:]))
     assert call("GET", "/spaces")["spaces"] == [ROOMS]
 
+    assert offers(len(ROOMS), day=-1) == [{"rooms": ROOMS, "among": ROOMS}]
     family = enter(ROOMS, day=-1)
     assert len(call("GET", f"/suites/{family}")["holdups"]) == len(ROOMS)
     together(do_job, call("GET", "/jobs")["jobs"])
@@ -83,6 +99,8 @@ def turn_over():
     pairs = [ROOMS[index : index + 2] for index in range(0, len(ROOMS), 2)]
     parties = together(lambda rooms: enter(rooms, day=0), pairs)
     assert call("GET", "/jobs")["jobs"] == []
+    assert offers(1, day=0) == []
+    assert [due["next"]["rooms"] for due in due_out()[::2]] == pairs[::-1]
     call("POST", f"/parties/{family}/check-out", status=204)
 
     jobs = call("GET", "/jobs")["jobs"]
@@ -121,7 +139,30 @@ def join_again():
     together(do_job, openings[64:])
     assert call("GET", "/spaces")["spaces"] == [ROOMS]
     check_in(family)
+
+    # This is the largest list of departures, since each room's `next` has every room.
+    following = enter(ROOMS, day=2)
+    assert [due["next"]["rooms"] for due in due_out()] == [ROOMS] * len(ROOMS)
+    longer = {"name": "Okafor", "rooms": ROOMS, **night(2)}
+    assert call("PUT", f"/parties/{family}", longer, 409)["code"] == "room_booked"
+    call("DELETE", f"/parties/{following}", status=204)
+    call("PUT", f"/parties/{family}", longer, 204)
     call("POST", f"/parties/{family}/check-out", status=204)
+
+
+def try_to_sell(rooms):
+    status, reply = send("POST", "/parties", {"name": "Silva", "rooms": rooms, **night(3)})
+    assert status == 201 or (status, reply["code"]) == (409, "room_booked"), reply
+    return rooms if status == 201 else []
+
+
+def sell_one_night():
+    # Each pair shares a room with the next, and is asked for twice.
+    pairs = [list(pair) for pair in zip(ROOMS, ROOMS[1:]) for _ in range(2)][:400]
+    sold = [room for rooms in together(try_to_sell, pairs) for room in rooms]
+    assert all(first in sold or second in sold for first, second in pairs)
+    free = [room for offer in offers(1, day=3) for room in offer["among"]]
+    assert sorted(sold + free) == ROOMS
 
 
 def wait_until_up():
@@ -138,5 +179,6 @@ with subprocess.Popen([os.environ["PROGRAM"]], env={**os.environ, "ADMIN_TOKEN":
         wait_until_up()
         turn_over()
         join_again()
+        sell_one_night()
     finally:
         server.terminate()
