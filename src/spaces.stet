@@ -56,6 +56,7 @@ pub fn reachable(hotel: Hotel, start: Str, may_pass: pure fn(Str, Str) -> Bool) 
   }
 
   claim every room in result { are_linked(hotel, start, room, may_pass) }
+  claim result.all_distinct(room => room)
 
   // There's no way to any other room.
   claim every room in result {
@@ -67,6 +68,7 @@ pub fn reachable(hotel: Hotel, start: Str, may_pass: pure fn(Str, Str) -> Bool) 
   var found: List<Text> = [start], seen = Set.of(found), visited = 0
   while visited < found.size {
     invariant every room in seen { found.has(room) }
+    invariant found.all_distinct(room => room) and every room in found { seen.has(room) }
     invariant every i in 0..visited {
       every neighbor: Text {
         if hotel.has_door(found[i], neighbor) and may_pass(found[i], neighbor) {
@@ -81,6 +83,7 @@ pub fn reachable(hotel: Hotel, start: Str, may_pass: pure fn(Str, Str) -> Bool) 
       spec found_before = found
       for neighbor, _ in room.doors {
         invariant every other in seen_before { seen.has(other) }
+        invariant found.all_distinct(other => other) and every other in found { seen.has(other) }
         invariant found.size >= found_before.size
         invariant every i in 0..found_before.size { found[i] == found_before[i] }
         invariant every other, _ in room.doors {
@@ -122,6 +125,7 @@ pub fn groups(
   }
 
   claim are_apart(result)
+  claim every group in result { group.all_distinct(room => room) }
 
   var found = List<List<Text>>(), seen = Set<Text>()
   for room in rooms {
@@ -153,6 +157,7 @@ pub fn groups(
 fn group_of(hotel: Hotel, room: Text, may_pass: pure fn(Str, Str) -> Bool) -> List<Text> {
   proved require is_two_way(hotel, may_pass)
   claim result.has(room) and is_group(hotel, result, may_pass)
+  claim result.all_distinct(other => other)
 
   found = reachable(hotel, room, may_pass)
   prove is_sealed(hotel, found, may_pass)
