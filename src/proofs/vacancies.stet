@@ -77,7 +77,6 @@ proof fn a_suite_is_in_one_group(
   claim group.size >= rooms.size and every room in rooms { group.has(room) }
 
   prove spaces.is_sealed(hotel, group, (from, to) => rooms.has(from) and rooms.has(to))
-  prove every room in rooms { group.has(room) }
 
   pigeonhole(rooms.keys(), room => room, group)
 }
@@ -91,7 +90,6 @@ proof fn a_group_has_more(hotel: Hotel, free: Set<Text>, group: List<Text>, chos
 
   if chosen.has(group[0])
       and spaces.is_sealed(hotel, chosen, (from, to) => is_free_way(hotel, free, from, to)) {
-    prove every room in group { chosen.has(room) }
     pigeonhole(group, room => room, chosen)
   }
 }
