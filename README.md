@@ -64,7 +64,7 @@ A holdup's `reason` is `occupied` or `reserved` (another party is in the room, o
 Accounts, rooms, parties and suites come in pages, so pass a reply's `next` as `?after=`. A write that's sent again with the same `Idempotency-Key` header is only done once, apart from replacing a token and claiming a job, which are answered afresh.
 
 ## Stays
-A party has an `arrives_at` and a later `departs_at`. Its stay runs up to its departure but doesn't include it, and once it has checked in, covers all earlier time too. An entry or a rebooking that would overlap another party's stay gets 409 `room_booked`, and the message names the room and that party's id. The clock changes nothing, so guests who overstay and no-shows hold their rooms until the desk acts.
+A party needs an `arrives_at` and a later `departs_at`, and it and its suite show both. Its stay runs up to its departure but doesn't include it, and once it has checked in, covers all earlier time too. An entry or a rebooking that would overlap another party's stay gets 409 `room_booked`, and the message names the room and that party's id. The clock changes nothing, so guests who overstay and no-shows hold their rooms until the desk acts.
 
 To find rooms, ask `/vacancies`. Free rooms that connect through free rooms form a group, and each group of at least `size` gives one offer, smallest group first. Its `among` is the whole group, and its `rooms` start from the lowest and keep adding the lowest that's next door. An offer holds nothing, so enter the party to get the rooms. In a query, write a time zone's `+` as `%2B`.
 
@@ -98,21 +98,25 @@ Proved, for any hotel once it has been read from the database:
 - **No job joins two parties.** Whichever jobs on one list are done, they make no new way from one party's room to another's. **A list that has gone out of date is only covered if its `open` jobs are claimed.** But whatever opens a side of a door between two parties, it gets a job to lock it, ahead of routine work, and neither suite is released while it's open.
 - **Claims.** A claim only succeeds if its job is due in the rooms that were loaded for it, so the door's two rooms are one party's. Given the rooms before and after a change by the desk, the check objects exactly when a party with a claimed door has lost one, and names such a claim. Every route that changes parties or bookings, apart from checking in, does so inside the function that makes that check. That it loads those rooms before and after, and undoes the change, is only tested.
 - **Bookings.** Entering or rebooking a party books that party each room that the desk asked for and it didn't have, and no other. It's refused unless the rooms asked for connect, and adds none for guests who have checked in. Dropping the rooms that a party gives up is only tested.
+- **Stays.** Two stays count as overlapping exactly when some moment is in both. Entering or rebooking a party first checks the times asked for against the bookings that were loaded for all its rooms. That check objects exactly when another party's stay overlaps, and picks the lowest such room and the earliest party there. Checking in the party that's first due in a room makes no new overlap there.
+- **Offers.** An offer has exactly `size` rooms, which connect and in which no loaded stay overlaps the one asked for. Its `among` is their whole group, and smaller groups come first. If any `size` free rooms connect, there's an offer from their group. Which of a group's rooms are picked, and the order of ties and of the rooms in a list, are only tested.
+- **Rooms due out.** `/departures` lists exactly the rooms whose checked-in holder is due to leave by `until`, each with that party, its departure and the room's housekeeper, in the order above. Finding each room's `next` is only tested.
 
 Proved of every route: before it writes, it confirms its caller's token in the same transaction. That covers the four library calls that the program writes with, which src/main.stet lists.
 
 Where the proofs stop:
-- They can't see what SQL does. They take on trust which rooms, doors and party were read, which party holds each room, and what's saved. A new route that wrote to the tables with its own SQL wouldn't be covered.
+- They can't see what SQL does. They take on trust which rooms, doors, bookings and party were read, which party holds each room, and what's saved. A new route that wrote to the tables with its own SQL wouldn't be covered.
 - They end at the value that a handler returns, before it's written as JSON. They don't rule out a request that's refused, panics or never finishes.
 - They share a few one-line lookups with the code, such as `Hotel.side` and `Hotel.holder`. The model below doesn't.
 
-Checked by the database on every write: no room has two parties checked in, every door has two sides, and a claimed door's two rooms are held by one party.
+Checked by the database on every write: no room has two parties checked in, a departure is later than its arrival, two parties that have departures never overlap in a room, every door has two sides, and a claimed door's two rooms are held by one party.
 
 Only tested:
-- Reading and saving the data, which includes choosing each room's holder, making rooms dirty, and accepting valid requests. src/days.tests plays generated days in a hotel of five rooms, with every kind of change to rooms, doors, claims and parties. After each step it compares the suites, holdups, spaces, claims and job lists with a plain model's.
+- Reading and saving the data, which includes choosing each room's holder, making rooms dirty, and accepting valid requests. src/days.tests plays generated days in a hotel of five rooms, with every kind of change to rooms, doors, claims and parties, and with parties that have no departure. It compares each refusal and offer with a plain model's, and after each step the suites, holdups, spaces, claims, departures and job lists.
+- That the clock frees no room, and that a database from before stays had an end still opens.
 - That a suite's rooms are loaded along with all their neighbors.
 - That a job has one claimant, that a listed job can be claimed, and what ends a claim.
-- That no job or holdup is listed twice, and that a door inside a booked suite can't be removed.
-- Roles, and that nothing a housekeeper is sent depends on a guest's name.
+- That no job, holdup, offer or room due out is listed twice, and that a door inside a booked suite can't be removed.
+- Roles, that the desk is told the right claimant's name, and that nothing a housekeeper is sent depends on a guest's name.
 - That confirming a token refuses one that has been revoked or replaced. A write that has already been confirmed may still finish, and counts as having come first.
 - Retries, callers who race, and that generated requests never get a 500.

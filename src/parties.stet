@@ -1,4 +1,4 @@
-// The front desk enters parties, with their rooms and their times, and checks them in and out.
+// The front desk finds free rooms, enters parties in them, and checks those parties in and out.
 import error
 import json { Json }
 import sql { Row }
