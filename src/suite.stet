@@ -195,3 +195,19 @@ pub fn can_be_joined(hotel: Hotel, rooms: Set<Text>) -> Bool {
 pub spec fn are_connecting(hotel: Hotel, rooms: Set<Text>) -> Bool {
   spaces.are_all_linked(hotel, rooms.keys(), (from, to) => rooms.has(from) and rooms.has(to))
 }
+
+// ## Adding rooms after check-in
+
+pub type Obstacle = dirty(DirtyRoom) | unlocked(WayOut)
+
+// Returns what keeps guests out of the lowest of these rooms that isn't ready, if there is one.
+pub fn Suite.first_obstacle(self, hotel: Hotel, added: Set<Text>) -> Obstacle? {
+  for room in added.keys().sorted() {
+    found = hotel.rooms.get(room) else panic("an added room exists")
+    if not found.is_clean { return :dirty(DirtyRoom { room }) }
+    outside = hotel.unlocked_neighbors(room).filter(neighbor => not @rooms.has(neighbor))
+    if outside.first() is some(leads_to) { return :unlocked(WayOut { room, leads_to }) }
+  }
+
+  none
+}

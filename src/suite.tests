@@ -66,3 +66,22 @@ test "a clean suite is released just when its rooms are one space, and are locke
     expect suite_of(rooms).holdups(hotel).is_empty() == (is_one_space and is_locked_off)
   }
 }
+
+// Returns what stops the guests in room 2 of a clean corridor from adding rooms 3 and 4.
+fn obstacle_in(doors: Str, dirty: [Str] = []) -> Obstacle? {
+  var hotel = corridor(doors)
+  for number, edit room in hotel.rooms { room.is_clean = not dirty.has(number) }
+  suite_of(["2", "3", "4"]).first_obstacle(hotel, suite_of(["4", "3"]).rooms)
+}
+
+test "an added room needn't be joined, but is locked off from the outside on both sides" {
+  (inner, unlocked) = (each("|", "<", ">", "="), each("<", ">", "="))
+  expect obstacle_in("|{inner}{inner}|") is none
+  expect obstacle_in("|{inner}{inner}{unlocked}") == :unlocked(WayOut { room: "4", leads_to: "5" })
+}
+
+test "the lowest added room that isn't ready is named, and those that guests keep don't matter" {
+  expect obstacle_in("=|||", dirty: ["1", "2", "5"]) is none
+  expect obstacle_in("|||=", dirty: ["4"]) == :dirty(DirtyRoom { room: "4" })
+  expect obstacle_in("|||=", dirty: ["3", "4"]) == :dirty(DirtyRoom { room: "3" })
+}
