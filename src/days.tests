@@ -143,20 +143,28 @@ fn Model.book_an_offer(edit self, size: Int, hour: Int, end: Int) {
 }
 
 fn Model.rebook(edit self, party: Guests, rooms: Set<Text>, hour: Int, end: Int) {
-  adds_to_a_stay = party.is_in and not party.rooms.has_all(rooms)
-  status = if not @is_suite(rooms) { 400 } else if adds_to_a_stay { 409 } else { 204 }
   changed = Guests { ..party, rooms, hour, end }
   rebooked = @without(party) + [changed]
+  added = rooms.difference(party.rooms)
   reply = admin().put("/parties/{party.id}", entry_for(rooms, hour, end))
-  if status == 204 and @clash(changed) is some(clash) { return expect_room_booked(reply, clash) }
-  if status == 204 and @breaks_a_claim(rebooked) { return expect_conflict(reply, "door_claimed") }
-  expect reply.status() == status
-  if status != 204 { return }
-  if party.is_in {
-    @clean_rooms = @clean_rooms.difference(party.rooms.difference(rooms))
+  if not @is_suite(rooms) {
+    expect reply.status() == 400
+  } else if party.is_in and added == rooms {
+    expect_conflict(reply, "checked_in")
+  } else if @clash(changed) is some(clash) {
+    expect_room_booked(reply, clash)
+  } else if party.is_in and not added.all(room => @is_fit_to_add(room, rooms)) {
+    expect_conflict(reply, "not_released")
+  } else if @breaks_a_claim(rebooked) {
+    expect_conflict(reply, "door_claimed")
+  } else {
+    expect reply.status() == 204
+    @parties = rebooked
+    if party.is_in {
+      @clean_rooms = @clean_rooms.difference(added).difference(party.rooms.difference(rooms))
+      expect rooms.all(room => @holder(room) == changed)
+    }
   }
-
-  @parties = rebooked
 }
 
 fn Model.cancel(edit self, party: Guests) {

@@ -88,6 +88,13 @@ pub fn Model.breaks_a_claim(self, parties: List<Guests>) -> Bool {
   })
 }
 
+// Returns true if guests who want these rooms can be let into that one.
+pub fn Model.is_fit_to_add(self, room: Text, wanted: Set<Text>) -> Bool {
+  @clean_rooms.has(room) and not @open_sides.any((side, is_open) => {
+    is_open and [side, (side.1, side.0)].any(((near, far)) => near == room and not wanted.has(far))
+  })
+}
+
 // Returns each holdup as JSON.
 pub fn Model.holdups(self, party: Guests) -> List<Text> {
   var holdups = List<Text>()

@@ -117,13 +117,13 @@ fn add_party(desk: Desk, edit tx: Tx, entry: Entry) -> Created<Added> {
   })
 }
 
-// Guests who have checked in may give rooms up. They can't add any, which would skip the release.
+// Guests who have checked in may add rooms and give others up, so long as they keep one.
 fn rebook(desk: Desk, edit tx: Tx, id: Int, entry: Entry) {
   claim before book(_, _, party, added) {
     last find_stay(id: party) returned saved
       and last as_suite returned checked
       and added == checked.difference(saved.rooms)
-      and (added.is_empty() or not saved.is_checked_in)
+      and (saved.rooms.has_any(checked) or not saved.is_checked_in)
   }
 
   // The new times are checked in the rooms that it keeps, as well as in those that it adds.
@@ -146,13 +146,14 @@ fn rebook(desk: Desk, edit tx: Tx, id: Int, entry: Entry) {
   asked = period.between(entry.arrives_at, entry.departs_at)
   stay = find_stay(edit tx, id)
   rooms = as_suite(edit tx, entry.rooms)
-  given_up = stay.rooms.difference(rooms)
+  (added, given_up) = (rooms.difference(stay.rooms), stay.rooms.difference(rooms))
+  if stay.is_checked_in and not stay.rooms.has_any(rooms) { fail already_checked_in() }
+  refuse_overlap(edit tx, id, rooms, Period { ..asked, is_checked_in: stay.is_checked_in })
   if stay.is_checked_in {
-    if not stay.rooms.has_all(rooms) { fail already_checked_in() }
-    access.mark_dirty(desk, edit tx, given_up)
+    if not added.is_empty() { refuse_unready(edit tx, Suite { party: id, rooms }, added) }
+    access.mark_dirty(desk, edit tx, added.union(given_up))
   }
 
-  refuse_overlap(edit tx, id, rooms, Period { ..asked, is_checked_in: stay.is_checked_in })
   keeping_claims(desk, edit tx, same => {
     same.must_change("""
       update {access.parties_to_change(desk)}
@@ -162,8 +163,23 @@ fn rebook(desk: Desk, edit tx: Tx, id: Int, entry: Entry) {
 
     bookings = access.bookings(desk)
     same.execute("delete from {bookings} where party = {id} and room = any({given_up})")
-    book(desk, edit same, id, rooms.difference(stay.rooms))
+    book(desk, edit same, id, added)
   })
+}
+
+// Guests walk straight into an added room, so this stands in for its release. No suite's holdups
+// cover that room yet, so the refusal says what's wrong.
+fn refuse_unready(edit tx: Tx, wanted: Suite, added: Set<Text>) {
+  obstacle = wanted.first_obstacle(snapshot.around(edit tx, added), added) else return
+  refusal = error.conflict(code: "not_released")
+  fail match obstacle {
+    :dirty(dirty) => error.with_sentence(refusal, `room {room} is dirty`, [("room", dirty.room)])
+    :unlocked(way) => error.with_sentence(
+      refusal,
+      `the door from room {room} to room {neighbor} isn't locked on both sides`,
+      [("room", way.room), ("neighbor", way.leads_to)],
+    )
+  }
 }
 
 fn refuse_overlap(edit tx: Tx, party: Int?, rooms: Set<Text>, asked: Period) {

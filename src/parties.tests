@@ -145,7 +145,7 @@ test "the jobs follow a change of rooms or of arrival time" {
   })
 }
 
-test "guests can't add a room, and one that they give up is locked off and cleaned" {
+test "a room that guests give up is locked off, and is cleaned before they can have it again" {
   with_server(() => {
     add_corridor(2, :open)
     id = enter(admin(), "Okafor", ["1", "2"]).int_at("id")
@@ -157,6 +157,11 @@ test "guests can't add a room, and one that they give up is locked off and clean
     jobs = admin().get("/jobs")
     expect jobs.text_at("jobs.0.purpose.kind") == "urgent"
     expect jobs.text_at("jobs.2.action") == "clean" and jobs.text_at("jobs.2.room") == "2"
-    expect admin().put("/parties/{id}", entry("Okafor", ["1", "2"])).text_at("code") == "checked_in"
+
+    both = entry("Okafor", ["1", "2"])
+    expect admin().put("/parties/{id}", both).text_at("code") == "not_released"
+    _ = clean(admin(), "2")
+    expect admin().put("/parties/{id}", both).status() == 204
+    expect admin().get("/jobs").json_at("jobs") == "[]"
   })
 }

@@ -109,8 +109,8 @@ test "room_booked comes after the other refusals, but before door_claimed" {
 
     staying = book(nights(["103"], 5, 7))
     expect arrive(staying).status() == 204
-    expect dee.put("/parties/{staying}", nights(["102", "103"], 5, 7)).text_at("code")
-      == "checked_in"
+    expect dee.put("/parties/{staying}", nights(["102"], 5, 7)).text_at("code") == "checked_in"
+    expect_booked("102", f, () => dee.put("/parties/{staying}", nights(["102", "103"], 5, 7)))
     expect dee.post("/parties", nights(["102", "104"], 5, 7)).text_at("code") == "not_connected"
     expect dee.put("/parties/99", nights(["102"], 5, 7)).status() == 404
   })
