@@ -287,6 +287,7 @@ type Step =
   | book_an_offer
   | rebook
   | give_up_a_room
+  | take_next_door
   | cancel
   | check_in
   | check_out
@@ -313,6 +314,20 @@ const steps_around_claims: List<Step> = [
   :give_up_a_room,
   :cancel,
   :check_out,
+]
+
+const steps_around_guests: List<Step> = [
+  :take_next_door,
+  :take_next_door,
+  :take_next_door,
+  :give_up_a_room,
+  :rebook,
+  :book,
+  :claim_side,
+  :report_claimed_side,
+  :report_side,
+  :report_cleaning,
+  :do_first_job,
 ]
 
 fn pick<T: Copy>(edit rng: Rng, choices: [T]) -> T { choices[rng.below(choices.size)] }
@@ -368,6 +383,13 @@ fn Model.take_step(
       given_up = pick(edit rng, party.rooms.keys())
       kept = party.rooms.filter(number => number != given_up)
       @rebook(party, kept, party.hour, party.end else party.hour + 1)
+    }
+    (:take_next_door, some(party)) => {
+      guests = pick(edit rng, @parties.filter(staying => staying.is_in) + [party])
+      next_door = @rooms().filter(number => guests.rooms.any(own => @has_door(own, number)))
+      var wanted = guests.rooms.filter(number => is_so or number != room)
+      wanted.put(pick(edit rng, next_door.filter(number => not wanted.has(number)) + [other]))
+      @rebook(guests, wanted, guests.hour, guests.end else guests.hour + 1)
     }
     (:cancel, some(party)) => @cancel(party)
     (:check_in, some(party)) => @check_in(party)
@@ -435,5 +457,19 @@ test "a claimed door stays within one party's rooms, whatever the desk does" (se
     model.add_old_parties(edit rng)
     model.claim_side("1", "2", staff[0])
     model.play_day(steps_around_claims, staff, edit rng)
+  })
+}
+
+test "guests who have checked in get the room next door just when the model says" (seed: u64) {
+  set_time_limit(120s)
+  with_server(() => {
+    staff = [housekeeper("ana"), housekeeper("bo"), manager()]
+    var rng = random.new(seed), model = set_up_hotel(edit rng, has_open_doors: false)
+    for room in numbers { model.report_cleaning(room, true) }
+    model.book(Set.of(numbers[..1]), hour: 12, end: 14)
+    model.turn_over(manager())
+    model.book(Set.of(numbers[2..4]), hour: 15, end: 16)
+    if rng.below(2) == 0 { model.claim_side("3", "4", staff[0]) }
+    model.play_day(steps_around_guests, staff, edit rng)
   })
 }

@@ -76,6 +76,69 @@ test "when a longer stay races an entry for the extra night, just one of them su
   })
 }
 
+test "when two parties that have checked in race for the room between them, just one gets it" {
+  set_time_limit(120s)
+  with_server(() => {
+    (_, dee) = open_hotel()
+    parties = ["101", "103"].map(room => book(nights([room], 1, 3)))
+    for party in parties { expect arrive(party).status() == 204 }
+    replies = simulate(only: [], () => tasks.map_index(2, at => {
+      dee.put("/parties/{parties[at]}", nights(["{101 + at}", "{102 + at}"], 1, 3))
+    }))
+
+    winner = if replies[0].status() == 204 { 0 } else { 1 }
+    expect replies[winner].status() == 204 and replies[1 - winner].text_at("code") == "room_booked"
+    expect dee.get("/parties/{parties[winner]}").int_at("rooms.size") == 2
+    expect dee.get("/parties/{parties[1 - winner]}").int_at("rooms.size") == 1
+  })
+}
+
+test "when guests race a later party's check-in for the room next door, just one gets it" {
+  set_time_limit(120s)
+  with_server(() => {
+    (_, dee) = open_hotel()
+    staying = book(nights(["101"], 1, 3))
+    expect arrive(staying).status() == 204
+    early = book(nights(["102"], 4, 6))
+    (added, checked_in) = simulate(
+      only: [],
+      () => tasks.all(
+        () => dee.put("/parties/{staying}", nights(["101", "102"], 1, 3)),
+        () => arrive(early),
+      ),
+    )
+
+    if dee.get("/suites/{early}").text_at("status") == "checked_in" {
+      expect added.text_at("code") == "room_booked" and checked_in.status() == 204
+    } else {
+      expect added.status() == 204 and checked_in.text_at("code") == "not_released"
+    }
+  })
+}
+
+test "when guests race a claim for the room next door, just one of them succeeds" {
+  set_time_limit(120s)
+  with_server(() => {
+    (ana, dee) = open_hotel()
+    staying = book(nights(["101"], 1, 3))
+    expect arrive(staying).status() == 204
+    _ = book(nights(["102", "103"], 5, 7))
+    (added, claimed) = simulate(
+      only: [],
+      () => tasks.all(
+        () => dee.put("/parties/{staying}", nights(["101", "102"], 1, 3)),
+        () => claim_side(ana, "102", "103"),
+      ),
+    )
+
+    if ana.get("/rooms/102/doors").contains("claimed_by") {
+      expect added.text_at("code") == "door_claimed" and claimed.status() == 204
+    } else {
+      expect added.status() == 204 and claimed.text_at("code") == "job_withdrawn"
+    }
+  })
+}
+
 test "when two entries race for one night in a room, just one of them succeeds" {
   set_time_limit(120s)
   with_server(() => {
