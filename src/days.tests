@@ -321,11 +321,13 @@ const steps_around_guests: List<Step> = [
   :take_next_door,
   :take_next_door,
   :give_up_a_room,
+  :give_up_a_room,
   :rebook,
   :book,
   :claim_side,
   :report_claimed_side,
   :report_side,
+  :report_cleaning,
   :report_cleaning,
   :do_first_job,
 ]
@@ -470,6 +472,10 @@ test "guests who have checked in get the room next door just when the model says
     model.turn_over(manager())
     model.book(Set.of(numbers[2..4]), hour: 15, end: 16)
     if rng.below(2) == 0 { model.claim_side("3", "4", staff[0]) }
+    for (room, neighbor) in model.open_sides.keys() {
+      if rng.below(4) == 0 { model.report_side(room, neighbor, true, staff[1]) }
+    }
+
     model.play_day(steps_around_guests, staff, edit rng)
   })
 }
