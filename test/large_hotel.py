@@ -3,6 +3,7 @@
 
 Yesterday the whole hotel was one suite. Today it's a party in every two rooms.
 Tomorrow it's one suite again, and its doors are claimed as the desk tries to give rooms away.
+Next, guests in one room take all of the others.
 After that, the desk's callers all try to sell the same night.
 Set ROOMS to try another size.
 """
@@ -150,6 +151,22 @@ def join_again():
     call("POST", f"/parties/{family}/check-out", status=204)
 
 
+def take_every_room():
+    guests = enter(ROOMS[:1], day=2)
+    together(do_job, call("GET", "/jobs")["jobs"])
+    check_in(guests)
+
+    # The door to the last room is still open.
+    most = {"name": "Okafor", "rooms": ROOMS[:-1], **night(2)}
+    assert call("PUT", f"/parties/{guests}", most, 409)["code"] == "not_released"
+    call("PUT", f"/parties/{guests}", {**most, "rooms": ROOMS}, 204)
+    assert [due["room"] for due in due_out()] == ROOMS
+    assert call("GET", "/jobs")["jobs"] == [] and offers(1, day=2) == []
+
+    call("POST", f"/parties/{guests}/check-out", status=204)
+    assert [job["room"] for job in call("GET", "/jobs")["jobs"]] == ROOMS
+
+
 def try_to_sell(rooms):
     status, reply = send("POST", "/parties", {"name": "Silva", "rooms": rooms, **night(3)})
     assert status == 201 or (status, reply["code"]) == (409, "room_booked"), reply
@@ -179,6 +196,7 @@ with subprocess.Popen([os.environ["PROGRAM"]], env={**os.environ, "ADMIN_TOKEN":
         wait_until_up()
         turn_over()
         join_again()
+        take_every_room()
         sell_one_night()
     finally:
         server.terminate()
