@@ -136,6 +136,19 @@ fn rebook(desk: Desk, edit tx: Tx, id: Int, entry: Entry) {
       and times == entry.period(saved.is_checked_in)
   }
 
+  // Guests only get rooms that were ready for them, and those have since been marked dirty.
+  claim before book(_, _, party, added) {
+    last find_stay(id: party) returned saved
+      and last as_suite returned checked
+      and if saved.is_checked_in and not added.is_empty() {
+        last refuse_unready(_, wanted, cleared) returned _
+          and wanted.rooms == checked
+          and cleared == added
+          and last access.mark_dirty(_, _, dirtied) returned _
+          and dirtied.has_all(added)
+      }
+  }
+
   // The party gets each room that it asked for and didn't have.
   claim if succeeds {
     last find_stay(id: id) returned saved
@@ -170,6 +183,9 @@ fn rebook(desk: Desk, edit tx: Tx, id: Int, entry: Entry) {
 // Guests walk straight into an added room, so this stands in for its release. No suite's holdups
 // cover that room yet, so the refusal says what's wrong.
 fn refuse_unready(edit tx: Tx, wanted: Suite, added: Set<Text>) {
+  claim if succeeds { snapshot.around(numbers: added) returned _ }
+  claim if last snapshot.around returned hotel { succeeds == wanted.can_add(hotel, added) }
+
   obstacle = wanted.first_obstacle(snapshot.around(edit tx, added), added) else return
   refusal = error.conflict(code: "not_released")
   fail match obstacle {

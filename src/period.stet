@@ -84,3 +84,12 @@ pub proof fn checking_in_makes_no_overlap(first: Period, later: Period) {
   require not first.overlaps(later)
   claim not (Period { ..first, is_checked_in: true }).overlaps(later)
 }
+
+// Whoever is in a room holds it, so guests whose rebooking is clear hold each room that they add.
+// That's so whatever the times are, even if the others should have left long ago.
+pub proof fn no_room_is_added_with_guests_in_it(asked: Period, party: Int, turns: [Turn]) {
+  require asked.is_checked_in, asked.is_clear_of(party, turns)
+  claim every turn in turns {
+    if turn.holder.is_checked_in { turn.holder.party == party }
+  }
+}

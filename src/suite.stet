@@ -202,7 +202,13 @@ pub type Obstacle = dirty(DirtyRoom) | unlocked(WayOut)
 
 // Returns what keeps guests out of the lowest of these rooms that isn't ready, if there is one.
 pub fn Suite.first_obstacle(self, hotel: Hotel, added: Set<Text>) -> Obstacle? {
-  for room in added.keys().sorted() {
+  claim (result is none) == @can_add(hotel, added)
+  claim if result is some(obstacle) { @is_stopped_by(hotel, added, obstacle) }
+
+  rooms = added.keys().sorted()
+  for at, room in rooms {
+    invariant every passed in rooms[..at] { @is_fit_to_add(hotel, passed) }
+
     found = hotel.rooms.get(room) else panic("an added room exists")
     if not found.is_clean { return :dirty(DirtyRoom { room }) }
     outside = hotel.unlocked_neighbors(room).filter(neighbor => not @rooms.has(neighbor))
@@ -210,4 +216,24 @@ pub fn Suite.first_obstacle(self, hotel: Hotel, added: Set<Text>) -> Obstacle? {
   }
 
   none
+}
+
+// The rule for releasing a suite, for just these of its rooms. The guests join them up themselves.
+pub spec fn Suite.can_add(self, hotel: Hotel, added: Set<Text>) -> Bool {
+  every room in added { @is_fit_to_add(hotel, room) }
+}
+
+spec fn Suite.is_fit_to_add(self, hotel: Hotel, room: Text) -> Bool {
+  hotel.rooms.get(room)?.is_clean == true and every neighbor: Text {
+    if hotel.is_unlocked(room, neighbor) { @rooms.has(neighbor) }
+  }
+}
+
+spec fn Suite.is_stopped_by(self, hotel: Hotel, added: Set<Text>, obstacle: Obstacle) -> Bool {
+  match obstacle {
+    :dirty(dirty) => added.has(dirty.room) and hotel.is_dirty(dirty.room)
+    :unlocked(way) => added.has(way.room)
+      and not @rooms.has(way.leads_to)
+      and hotel.is_unlocked(way.room, way.leads_to)
+  }
 }

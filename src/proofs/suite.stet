@@ -23,6 +23,29 @@ pub proof fn no_room_is_released_twice(one: Suite, other: Suite, hotel: Hotel) {
   claim every room in one.rooms { not other.rooms.has(room) }
 }
 
+// ## An added room gives strangers no new way in
+
+// If the rooms that guests keep were private, then so is the whole of their new suite.
+pub proof fn no_stranger_comes_with_a_room(
+  wanted: Suite,
+  hotel: Hotel,
+  added: Set<Text>,
+  inside: Text,
+  start: Text,
+) {
+  require wanted.can_add(hotel, added)
+  require every kept in wanted.rooms {
+    added.has(kept) or every neighbor: Text {
+      if hotel.is_passable(kept, neighbor) { wanted.rooms.has(neighbor) }
+    }
+  }
+
+  require wanted.rooms.has(inside), spaces.are_joined(hotel, start, inside)
+  claim wanted.rooms.has(start)
+
+  prove spaces.is_sealed(hotel, wanted.rooms.keys(), (from, to) => hotel.is_passable(from, to))
+}
+
 // ## Only a suite's rooms and their neighbors matter
 
 // So a handler needn't load any more than `snapshot.around` does.
