@@ -75,6 +75,16 @@ To see a turnover coming, ask `/departures`. It lists each room of a checked-in 
 
 **A party that was saved before stays had an end** shows no `departs_at`, and its stay has no end until it's rebooked with one. So its rooms can't be booked for any time after it arrives. Such parties may already overlap, and then take turns. To give them departures, start with the first in each room, and end its stay by the time that the next is due. If two are due at the same time, move or cancel one.
 
+## Taking the room next door
+To give guests who have checked in another room, rebook them with all the rooms that they should have. They may give some up at the same time, but a rebooking that keeps none gets 409 `checked_in`.
+
+    api PUT /parties/1 '{"name": "Okafor", "rooms": ["101", "102", "103"],
+      "arrives_at": "2027-03-01T15:00:00Z", "departs_at": "2027-03-03T11:00:00Z"}'
+
+An added room is occupied and dirty from that moment, and is booked for their whole stay. A party that has booked it for later waits for it. The guests open the doors between their rooms themselves, so there's no job to open or lock those.
+
+**An added room has to be clean, with each of its doors out of the suite locked on both sides.** Otherwise the rebooking gets 409 `not_released`, and the message names the room or the door. So in the example above, Ana has to clean 103 first. A door that nobody is waiting for has no job to lock it, so ask a housekeeper.
+
 ## Opening a door
 A list can go out of date, so **claim an `open` job at the door, and unlock it only if that gets 204.** Then report it. For a job to open 101's side of the door to 102:
 
@@ -97,7 +107,8 @@ Proved, for any hotel once it has been read from the database:
 - **The jobs are enough.** Once a party holds all its rooms, and they connect, doing one whole list and then the next releases its suite, if nothing else changes meanwhile.
 - **No job joins two parties.** Whichever jobs on one list are done, they make no new way from one party's room to another's. **A list that has gone out of date is only covered if its `open` jobs are claimed.** But whatever opens a side of a door between two parties, it gets a job to lock it, ahead of routine work, and neither suite is released while it's open.
 - **Claims.** A claim only succeeds if its job is due in the rooms that were loaded for it, so the door's two rooms are one party's. Given the rooms before and after a change by the desk, the check objects exactly when a party with a claimed door has lost one, and names such a claim. Every route that changes parties or bookings, apart from checking in, does so inside the function that makes that check. That it loads those rooms before and after, and undoes the change, is only tested.
-- **Bookings.** Entering or rebooking a party books that party each room that the desk asked for and it didn't have, and no other. It's refused unless the rooms asked for connect, and adds none for guests who have checked in. Dropping the rooms that a party gives up is only tested.
+- **Bookings.** Entering or rebooking a party books that party each room that the desk asked for and it didn't have, and no other. It's refused unless the rooms asked for connect, and guests who have checked in keep one of theirs. Dropping the rooms that a party gives up is only tested.
+- **Added rooms.** Before guests who have checked in get a room, it's checked and then marked dirty. That check objects exactly when an added room is dirty or has an unlocked door out of the new suite, and picks such a room or door. So if no open door leads out of the suite from the rooms that they keep, no stranger can walk into any of it. The overlap check lets them have no room that another party is checked in to, whatever the times. That they then hold every room, and that the lowest unready room is the one named, are only tested.
 - **Stays.** Two stays count as overlapping exactly when some moment is in both. Entering or rebooking a party first checks the times asked for against the bookings that were loaded for all its rooms. That check objects exactly when another party's stay overlaps, and picks the lowest such room and the earliest party there. Checking in the party that's first due in a room makes no new overlap there.
 - **Offers.** An offer has exactly `size` rooms, which connect and in which no loaded stay overlaps the one asked for. Its `among` is their whole group, and smaller groups come first. If any `size` free rooms connect, there's an offer from their group. Which of a group's rooms are picked, and the order of ties and of the rooms in a list, are only tested.
 - **Rooms due out.** `/departures` lists exactly the rooms whose checked-in holder is due to leave by `until`, each with that party, its departure and the room's housekeeper, in the order above. Finding each room's `next` is only tested.
@@ -113,6 +124,7 @@ Checked by the database on every write: no room has two parties checked in, a de
 
 Only tested:
 - Reading and saving the data, which includes choosing each room's holder, making rooms dirty, and accepting valid requests. src/days.tests plays generated days in a hotel of five rooms, with every kind of change to rooms, doors, claims and parties, and with parties that have no departure. It compares each refusal and offer with a plain model's, and after each step the suites, holdups, spaces, claims, departures and job lists.
+- That a rebooking that's refused changes nothing, and the order of its refusals.
 - That the clock frees no room, and that a database from before stays had an end still opens.
 - That a suite's rooms are loaded along with all their neighbors.
 - That a job has one claimant, that a listed job can be claimed, and what ends a claim.
