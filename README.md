@@ -98,27 +98,27 @@ While a claim stands, the job's party keeps every room that it holds. Entering, 
 A claim ends only when its claimant or a manager reports that side, as `open` or `locked`. Nothing tells a claimant that a manager has ended theirs, so speak to them first. Reports need no claim, since they record facts, but **a door that's opened without a claim isn't covered,** and may join two parties.
 
 ## What's proved, and what's tested
-Proved, for any hotel once it has been read from the database:
-- **Release.** A party that's due is shown as released, and is moved in when the desk asks, exactly when it holds all its saved rooms, they're clean and joined, and every door that leads outside them is locked on both sides. No chain of open doors then leads in from anyone else's room, and none of those rooms is released to another party. A suite's rooms and their neighbors give the same verdict as the whole hotel.
-- **Holdups.** A suite that's held up says why. Each holdup is true of the room, door, party or parts that it names, and none is left out.
+Proved, for any hotel as it was read from the database:
+- **Release.** A party that hasn't checked in is shown as released, and can check in, exactly when it holds all its rooms, they're clean and joined, and every door out of them is locked on both sides. Nobody can then walk in from another room, and none of those rooms is released to another party.
+- **Holdups.** A suite that's held up says why. Each holdup is true, and none is left out.
 - **Spaces.** A door with either side locked isn't passable. Each room is in one space, with just the rooms that a guest could walk to from it.
-- **Jobs.** `/jobs` lists exactly the jobs that are due by the rules in NOTES.md, each with its purpose and its room's housekeeper, in the order above. `/jobs/mine` lists exactly the caller's, in that order too.
-- **Earlier arrivals first.** A job that a suite is waiting for is never listed after one for a later arrival, if each room's holder was chosen rightly. No job names a party whose suite is ready.
+- **Jobs.** `/jobs` lists exactly the jobs that are due by the rules in NOTES.md, each with its purpose and its room's housekeeper, in the order given under Routes. `/jobs/mine` lists exactly the caller's, in that order too.
+- **Earlier arrivals first.** A job that a suite is waiting for is never listed after one for a later arrival. No job names a party whose suite is ready.
 - **The jobs are enough.** Once a party holds all its rooms, and they connect, doing one whole list and then the next releases its suite, if nothing else changes meanwhile.
-- **No job joins two parties.** Whichever jobs on one list are done, they make no new way from one party's room to another's. **A list that has gone out of date is only covered if its `open` jobs are claimed.** But whatever opens a side of a door between two parties, it gets a job to lock it, ahead of routine work, and neither suite is released while it's open.
-- **Claims.** A claim only succeeds if its job is due in the rooms that were loaded for it, so the door's two rooms are one party's. Given the rooms before and after a change by the desk, the check objects exactly when a party with a claimed door has lost one, and names such a claim. Every route that changes parties or bookings, apart from checking in, does so inside the function that makes that check. That it loads those rooms before and after, and undoes the change, is only tested.
-- **Bookings.** Entering or rebooking a party books that party each room that the desk asked for and it didn't have, and no other. It's refused unless the rooms asked for connect, and guests who have checked in keep one of theirs. Dropping the rooms that a party gives up is only tested.
-- **Added rooms.** Before guests who have checked in get a room, it's checked and then marked dirty. That check objects exactly when an added room is dirty or has an unlocked door out of the new suite, and picks such a room or door. So if no open door leads out of the suite from the rooms that they keep, no stranger can walk into any of it. The overlap check lets them have no room that another party is checked in to, whatever the times. That they then hold every room, and that the lowest unready room is the one named, are only tested.
-- **Stays.** Two stays count as overlapping exactly when some moment is in both. Entering or rebooking a party first checks the times asked for against the bookings that were loaded for all its rooms. That check objects exactly when another party's stay overlaps, and picks the lowest such room and the earliest party there. Checking in the party that's first due in a room makes no new overlap there.
-- **Offers.** An offer has exactly `size` rooms, which connect and in which no loaded stay overlaps the one asked for. Its `among` is their whole group, and smaller groups come first. If any `size` free rooms connect, there's an offer from their group. Which of a group's rooms are picked, and the order of ties and of the rooms in a list, are only tested.
-- **Rooms due out.** `/departures` lists exactly the rooms whose checked-in holder is due to leave by `until`, each with that party, its departure and the room's housekeeper, in the order above. Finding each room's `next` is only tested.
+- **No job joins two parties.** Whichever jobs on one list are done, they make no new way from one party's room to another's, **if nothing else changes meanwhile.** If a side of a door between two parties is opened anyway, there's a job to lock it, ahead of routine work, and neither suite is released while it's open.
+- **Claiming a door.** A claim only succeeds if its job is due, so the door's two rooms are then one party's. While it stands, the desk can't take a room from that party, but only part of that is proved: the check objects exactly when a change would take one. That the desk's changes are put to that check, and are undone if it objects, is only tested. A claim doesn't stop someone from opening another of the party's doors to a stranger.
+- **Bookings.** Entering or rebooking a party books it each room that the desk asked for and it didn't have, and no other. It's refused unless the rooms asked for connect, and unless guests who have checked in keep one of theirs. Dropping the rooms that a party gives up is only tested.
+- **Added rooms.** Guests who have checked in only get a room that's clean, has no other party checked in to it, and has each door out of their new suite locked on both sides. If no open door leads out of the suite from the rooms that they keep, no stranger can walk into any of it. That the added rooms are then theirs, and dirty, is only tested.
+- **Stays.** An entry or a rebooking is refused if its stay overlaps another party's in any of its rooms. Two stays count as overlapping exactly when some moment is in both. Checking in the party that's first due in a room makes no new overlap there.
+- **Offers.** An offer has exactly `size` rooms, which connect and are free for the whole stay. Its `among` is their whole group, and smaller groups come first. If any `size` free rooms connect, there's an offer from their group. Which of a group's rooms are picked, and the order of ties and of the rooms in a list, are only tested.
+- **Rooms due out.** `/departures` lists exactly the rooms whose guests have checked in and are due to leave by `until`, each with that party, its departure and the room's housekeeper, in the order given under Stays. Finding each room's `next` is only tested.
 
 Proved of every route: before it writes, it confirms its caller's token in the same transaction. That covers the four library calls that the program writes with, which src/main.stet lists.
 
 Where the proofs stop:
 - They can't see what SQL does. They take on trust which rooms, doors, bookings and party were read, which party holds each room, and what's saved. A new route that wrote to the tables with its own SQL wouldn't be covered.
-- They end at the value that a handler returns, before it's written as JSON. They don't rule out a request that's refused, panics or never finishes.
-- They share a few one-line lookups with the code, such as `Hotel.side` and `Hotel.holder`. The model below doesn't.
+- They end at the value that a handler returns, before it's written as JSON. They don't rule out a request that's refused, panics or never finishes. A refusal's code, and the room, door or party that its message names, are only tested.
+- They share a few one-line lookups with the code, such as `Hotel.side` and `Hotel.holder`. The tests' model, below, doesn't.
 
 Checked by the database on every write: no room has two parties checked in, a departure is later than its arrival, two parties that have departures never overlap in a room, every door has two sides, and a claimed door's two rooms are held by one party.
 
@@ -126,7 +126,7 @@ Only tested:
 - Reading and saving the data, which includes choosing each room's holder, making rooms dirty, and accepting valid requests. src/days.tests plays generated days in a hotel of five rooms, with every kind of change to rooms, doors, claims and parties, and with parties that have no departure. It compares each refusal and offer with a plain model's, and after each step the suites, holdups, spaces, claims, departures and job lists.
 - That a rebooking that's refused changes nothing, and the order of its refusals.
 - That the clock frees no room, and that a database from before stays had an end still opens.
-- That a suite's rooms are loaded along with all their neighbors.
+- That a suite's rooms are loaded along with all their neighbors. It's proved that those give the same verdict as the whole hotel.
 - That a job has one claimant, that a listed job can be claimed, and what ends a claim.
 - That no job, holdup, offer or room due out is listed twice, and that a door inside a booked suite can't be removed.
 - Roles, that the desk is told the right claimant's name, and that nothing a housekeeper is sent depends on a guest's name.
