@@ -4,34 +4,15 @@ import keys { KeyChecks }
 import server/scenarios { Reply, TestClient }
 import ./model { Departure, Offer }
 import ./scene {
-  admin, arrive, book, claim_side, clean, depart, door_jobs, hotel_rows, jobs_at, march, nights,
-  open_hotel, set_side, with_server,
+  admin, arrive, book, claim_side, clean, depart, door_jobs, jobs_at, march, nights,
+  refusal, set_side, with_guests,
 }
 
 with scenarios
 with Keys, KeyChecks = scene.fake_keys()
 
-// Checks a party in to 101 from the 1st to the 3rd, and gives the scene Ana, the desk and its id.
-fn with_guests(play: fn(TestClient, TestClient, Int)) {
-  with_server(() => {
-    (ana, dee) = open_hotel()
-    a = book(nights(["101"], 1, 3))
-    expect arrive(a).status() == 204
-    play(ana, dee, a)
-  })
-}
-
 fn rebook(desk: TestClient, party: Int, rooms: [Str], until: Int = 3) -> Reply {
   desk.put("/parties/{party}", nights(rooms, 1, until))
-}
-
-// Expects the request to get that refusal and to change nothing, and returns its message.
-fn refusal(status: Int, code: Str, request: fn() -> Reply) -> Text {
-  before = hotel_rows()
-  reply = request()
-  expect reply.status() == status and reply.text_at("code") == code
-  expect hotel_rows() == before
-  reply.text_at("error")
 }
 
 fn dirty_rooms() -> List<Text> {

@@ -80,6 +80,11 @@ pub fn entry_between(name: Str, rooms: [Str], arrives_at: Str, departs_at: Str) 
   times.put("name", name).put("rooms", rooms).finish()
 }
 
+// Returns the entry as a rebooking that gives up these rooms.
+pub fn giving_up(rooms: [Str], entry: Str) -> Text {
+  entry.trim_suffix("}") + `,"gives_up":` + json.encode(rooms) + "}"
+}
+
 // The stay is an hour long, so that parties that are due at different hours can share a room.
 pub fn entry(name: Str, rooms: [Str], hour: Int = 15) -> Text {
   entry_between(name, rooms, march(1, hour), march(1, hour + 1))
@@ -111,6 +116,15 @@ pub fn hotel_rows() -> List<List<Text?>> {
     + test_db.rows("select * from door_claim order by room, neighbor")
     + test_db.rows("select * from party order by id")
     + test_db.rows("select * from booking order by party, room")
+}
+
+// Expects the request to get that refusal and to change nothing, and returns its message.
+pub fn refusal(status: Int, code: Str, request: fn() -> Reply) -> Text {
+  before = hotel_rows()
+  reply = request()
+  expect reply.status() == status and reply.text_at("code") == code
+  expect hotel_rows() == before
+  reply.text_at("error")
 }
 
 pub fn jobs_at(client: TestClient, path: Str) -> List<Job> {
@@ -148,3 +162,13 @@ pub fn nights(rooms: [Str], from: Int, to: Int) -> Text {
 
 // Enters a party, and returns its id.
 pub fn book(entry: Str) -> Int { admin().post("/parties", entry).int_at("id") }
+
+// Checks a party in to 101 from the 1st to the 3rd, and gives the scene Ana, the desk and its id.
+pub fn with_guests(play: fn(TestClient, TestClient, Int)) {
+  with_server(() => {
+    (ana, dee) = open_hotel()
+    a = book(nights(["101"], 1, 3))
+    expect arrive(a).status() == 204
+    play(ana, dee, a)
+  })
+}
