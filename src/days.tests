@@ -5,8 +5,8 @@ import random { Rng }
 import server/scenarios { Reply, TestClient, kill, start }
 import ./model { Guests, Job, Model, time_at }
 import ./scene {
-  add_room, admin, arrive, claim_side, connect, depart, enter_without_end, entry_between, hire,
-  jobs_at, set_side, with_server,
+  add_room, admin, arrive, claim_side, connect, depart, enter_without_end, entry_between, giving_up,
+  hire, jobs_at, set_side, with_server,
 }
 
 with scenarios
@@ -142,15 +142,20 @@ fn Model.book_an_offer(edit self, size: Int, hour: Int, end: Int) {
   if offers.first() is some(offer) { @book(Set.of(offer.rooms), hour, end) }
 }
 
-fn Model.rebook(edit self, party: Guests, rooms: Set<Text>, hour: Int, end: Int) {
+fn Model.rebook(edit self, party: Guests, rooms: Set<Text>, hour: Int, end: Int, gives_up: [Text]) {
   changed = Guests { ..party, rooms, hour, end }
   rebooked = @without(party) + [changed]
   added = rooms.difference(party.rooms)
-  reply = admin().put("/parties/{party.id}", entry_for(rooms, hour, end))
+  left = party.rooms.difference(rooms)
+  body = giving_up(gives_up.map(room => room[..]), entry_for(rooms, hour, end))
+  reply = admin().put("/parties/{party.id}", body)
   if not @is_suite(rooms) {
     expect reply.status() == 400
   } else if party.is_in and added == rooms {
     expect_conflict(reply, "checked_in")
+  } else if party.is_in and left.difference(Set.of(gives_up)).keys().min() is some(lowest) {
+    expect_conflict(reply, "room_in_use")
+    expect reply.text_at("error").starts_with("guests are in room {lowest},")
   } else if @clash(changed) is some(clash) {
     expect_room_booked(reply, clash)
   } else if party.is_in and not added.all(room => @is_fit_to_add(room, rooms)) {
@@ -161,7 +166,7 @@ fn Model.rebook(edit self, party: Guests, rooms: Set<Text>, hour: Int, end: Int)
     expect reply.status() == 204
     @parties = rebooked
     if party.is_in {
-      @clean_rooms = @clean_rooms.difference(added).difference(party.rooms.difference(rooms))
+      @clean_rooms = @clean_rooms.difference(added).difference(left)
       expect rooms.all(room => @holder(room) == changed)
     }
   }
@@ -350,6 +355,7 @@ fn Model.take_step(
   is_so = rng.below(2) == 0
   chosen = copy rng.choice(@parties)
   worker = pick(edit rng, staff)
+  gives_up = pick(edit rng, [numbers, numbers, numbers, [near, far], []])
 
   match (pick(edit rng, steps), chosen) {
     (:put_room, _) => @put_room(room, pick(edit rng, [none, some(ana_id), some(bo_id)]))
@@ -380,18 +386,18 @@ fn Model.take_step(
     }
     (:book_an_offer, _) => @book_an_offer(rooms.size, hour, end)
     (:book, _) | (_, none) => @book(rooms, hour, end)
-    (:rebook, some(party)) => @rebook(party, rooms, hour, end)
+    (:rebook, some(party)) => @rebook(party, rooms, hour, end, gives_up)
     (:give_up_a_room, some(party)) => {
       given_up = pick(edit rng, party.rooms.keys())
       kept = party.rooms.filter(number => number != given_up)
-      @rebook(party, kept, party.hour, party.end else party.hour + 1)
+      @rebook(party, kept, party.hour, party.end else party.hour + 1, gives_up)
     }
     (:take_next_door, some(party)) => {
       guests = pick(edit rng, @parties.filter(staying => staying.is_in) + [party])
       next_door = @rooms().filter(number => guests.rooms.any(own => @has_door(own, number)))
       var wanted = guests.rooms.filter(number => is_so or number != room)
       wanted.put(pick(edit rng, next_door.filter(number => not wanted.has(number)) + [other]))
-      @rebook(guests, wanted, guests.hour, guests.end else guests.hour + 1)
+      @rebook(guests, wanted, guests.hour, guests.end else guests.hour + 1, gives_up)
     }
     (:cancel, some(party)) => @cancel(party)
     (:check_in, some(party)) => @check_in(party)

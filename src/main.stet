@@ -19,6 +19,8 @@ import ./turnover
 // So a new route can't get around the claims on these handlers by calling their helpers.
 claim never uses parties.move_in except [parties.check_in]
 claim never uses parties.book except [parties.add_party, parties.rebook]
+claim never uses parties.unbook except [parties.rebook]
+claim never uses parties.remove_party except [parties.cancel, parties.check_out]
 
 // No route changes a party or its rooms without regard to claimed doors. Checking in needs none,
 // since that party already holds all its rooms.

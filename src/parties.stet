@@ -1,5 +1,6 @@
 // The front desk finds free rooms, enters parties in them, and checks those parties in and out.
 import error
+import format
 import json { Json }
 import sql { Row }
 import server/db { Page, Tx }
@@ -117,8 +118,17 @@ fn add_party(desk: Desk, edit tx: Tx, entry: Entry) -> Created<Added> {
   })
 }
 
+data Rebooking is Json { entry: format.Flat<Entry>, gives_up: List<RoomNumber> = [] }
+
 // Guests who have checked in may add rooms and give others up, so long as they keep one.
-fn rebook(desk: Desk, edit tx: Tx, id: Int, entry: Entry) {
+fn rebook(desk: Desk, edit tx: Tx, id: Int, rebooking: Rebooking) {
+  // Guests only lose a room that the desk has named.
+  claim before unbook(_, _, party, dropped) {
+    last find_stay(id: party) returned saved and every room in dropped {
+      not saved.is_checked_in or any named in rebooking.gives_up { named == room }
+    }
+  }
+
   claim before book(_, _, party, added) {
     last find_stay(id: party) returned saved
       and last as_suite returned checked
@@ -133,7 +143,7 @@ fn rebook(desk: Desk, edit tx: Tx, id: Int, entry: Entry) {
       and last refuse_overlap(_, asker, cleared, times) returned _
       and asker == party
       and cleared == checked
-      and times == entry.period(saved.is_checked_in)
+      and times == rebooking.entry.value.period(saved.is_checked_in)
   }
 
   // Guests only get rooms that were ready for them, and those have since been marked dirty.
@@ -152,10 +162,11 @@ fn rebook(desk: Desk, edit tx: Tx, id: Int, entry: Entry) {
   // The party gets each room that it asked for and didn't have.
   claim if succeeds {
     last find_stay(id: id) returned saved
-      and last as_suite(numbers: entry.rooms) returned checked
+      and last as_suite(numbers: rebooking.entry.value.rooms) returned checked
       and book(party: id, rooms: checked.difference(saved.rooms)) returned _
   }
 
+  entry = rebooking.entry.value
   asked = period.between(entry.arrives_at, entry.departs_at)
   stay = find_stay(edit tx, id)
   rooms = as_suite(edit tx, entry.rooms)
@@ -174,8 +185,7 @@ fn rebook(desk: Desk, edit tx: Tx, id: Int, entry: Entry) {
       where id = {id}
       """)
 
-    bookings = access.bookings(desk)
-    same.execute("delete from {bookings} where party = {id} and room = any({given_up})")
+    unbook(desk, edit same, id, given_up)
     book(desk, edit same, id, added)
   })
 }
@@ -282,6 +292,10 @@ fn book(desk: Desk, edit tx: Tx, party: Int, rooms: Set<Text>) {
   _ = tx.insert_all(access.bookings(desk), rooms.map(room => Booking { party, room }))
 }
 
+fn unbook(desk: Desk, edit tx: Tx, party: Int, rooms: Set<Text>) {
+  tx.execute("delete from {access.bookings(desk)} where party = {party} and room = any({rooms})")
+}
+
 pub fn find_stay(edit tx: Tx, id: Int) -> Stay { error.found(tx.find<Stay>(access.stays(), id)) }
 
 fn already_checked_in() -> error.Error {
@@ -289,6 +303,10 @@ fn already_checked_in() -> error.Error {
 }
 
 fn cancel(desk: Desk, edit tx: Tx, id: Int) {
+  claim before remove_party(_, _, party) {
+    last find_stay(id: party) returned saved and not saved.is_checked_in
+  }
+
   if find_stay(edit tx, id).is_checked_in { fail already_checked_in() }
   remove_party(desk, edit tx, id)
 }
