@@ -1,7 +1,7 @@
 # Notes
 
 ## Open questions
-- **May guests who have checked in add a room that's dirty, or that has an unlocked door out of their suite?** The ticket that lets them add rooms says only that the doors between their own rooms needn't be open. So the rest of rule 1 stands, and such a rebooking gets 409 `not_released`. Otherwise they'd be given a room that then gets no job to clean it, or that a stranger can walk into. The cost is that the desk may have to ask a housekeeper to lock a door that has no job, such as one between two rooms that nobody holds.
+None.
 
 ## What must always hold
 1. No suite is released, and nobody is checked in, until all its rooms are clean and joined, and every door that leads outside it is locked on both sides. A room that's added after check-in needn't be joined, but it too must be clean, with each of its doors out of the suite locked on both sides.
@@ -16,6 +16,7 @@
 10. An offer's rooms connect and are free for the whole stay. If any `size` such rooms exist, there's an offer.
 11. Once a checked-in party's rebooking succeeds, it holds every room that it asked for.
 12. A rebooking that's refused changes nothing.
+13. Guests only lose a room at check-out, or when the desk names it in `gives_up`.
 
 ## Other rules
 - A party's rooms must connect. The desk enters any other group as several parties.
@@ -30,7 +31,7 @@
 - A claim of a job that isn't listed gets `job_withdrawn`, even from its own claimant, whose claim still stands. They end it by reporting that side `locked`.
 - A claim keeps the rooms that its party holds at the time of each change, including any that it has gained since. A room that it has booked but is still waiting for can be given up.
 - A party may check in while a claim stands, but can't then check out or give up a room until the claim ends.
-- A change that the desk would be refused anyway gets that refusal. The last three are `room_booked`, then `not_released` for an added room, and then `door_claimed`.
+- A change that the desk would be refused anyway gets that refusal. The last five are `checked_in`, `room_in_use`, `room_booked`, `not_released` for an added room, and then `door_claimed`.
 - The desk's `door_claimed` gives the claimant's name and id, and if several claims stand in the way, it names the first by room. A housekeeper's gives only the id, and accounts are otherwise for managers alone.
 - A party's doors get no job to open them while a door out of its rooms has both sides open, or if their rooms are already joined another way.
 - There's no job to clean an occupied room, to open a door for guests who have checked in, or to lock a door between two rooms that nobody holds.
@@ -38,6 +39,7 @@
 - One arrival's jobs go lock, clean, open. Parties that arrive together are served in the order that they were entered.
 - A room is dirty when it's added, at check-in and check-out, and when guests who have checked in take it or give it up.
 - A party that has checked in can lengthen or shorten its stay, and add and give up rooms, so long as it keeps one that it has. It can't be canceled. Checking out deletes the party.
+- Each item in `gives_up` has to be written as a room's number, but there needn't be such a room.
 - A room that guests add is occupied at once, and is booked for their whole stay, which covers all earlier time. A party that has booked it for later keeps that booking, and waits.
 - Only the rooms that guests add have to be ready, and not those that they keep. A door to a room that they give up in the same rebooking leads out of the suite. The refusal names the lowest room that isn't ready, and says that it's dirty, or else which door is unlocked.
 - Each group of free, connecting rooms that's large enough gives one offer, smallest group first. Cleaning, door positions and claims don't matter, so entering an offer can still get `door_claimed`.

@@ -76,7 +76,7 @@ To see a turnover coming, ask `/departures`. It lists each room of a checked-in 
 **A party that was saved before stays had an end** shows no `departs_at`, and its stay has no end until it's rebooked with one. So its rooms can't be booked for any time after it arrives. Such parties may already overlap, and then take turns. To give them departures, start with the first in each room, and end its stay by the time that the next is due. If two are due at the same time, move or cancel one.
 
 ## Taking the room next door
-To give guests who have checked in another room, rebook them with all the rooms that they should have. They may give some up at the same time, but a rebooking that keeps none gets 409 `checked_in`.
+To give guests who have checked in another room, rebook them with all the rooms that they should have. They may give some up at the same time, as below.
 
     api PUT /parties/1 '{"name": "Okafor", "rooms": ["101", "102", "103"],
       "arrives_at": "2027-03-01T15:00:00Z", "departs_at": "2027-03-03T11:00:00Z"}'
@@ -84,6 +84,14 @@ To give guests who have checked in another room, rebook them with all the rooms 
 An added room is occupied and dirty from that moment, and is booked for their whole stay. A party that has booked it for later waits for it. The guests open the doors between their rooms themselves, so there's no job to open or lock those.
 
 **An added room has to be clean, with each of its doors out of the suite locked on both sides.** Otherwise the rebooking gets 409 `not_released`, and the message names the room or the door. So in the example above, Ana has to clean 103 first. A door that nobody is waiting for has no job to lock it, so ask a housekeeper.
+
+## Leaving a room
+**To take a room from guests who have checked in, leave it out of `rooms` and list it in `gives_up`.** If it isn't listed, the rebooking gets 409 `room_in_use`, and the message names the lowest such room. They may have added it since the party was read, so read it again. A rebooking that keeps none of their rooms gets 409 `checked_in`.
+
+    api PUT /parties/1 '{"name": "Okafor", "rooms": ["102", "103"], "gives_up": ["101"],
+      "arrives_at": "2027-03-01T15:00:00Z", "departs_at": "2027-03-03T11:00:00Z"}'
+
+Listing a room that the party isn't leaving has no effect. A party that hasn't checked in needs no `gives_up`, and an entry doesn't take it.
 
 ## Opening a door
 A list can go out of date, so **claim an `open` job at the door, and unlock it only if that gets 204.** Then report it. For a job to open 101's side of the door to 102:
@@ -108,6 +116,7 @@ Proved, for any hotel as it was read from the database:
 - **No job joins two parties.** Whichever jobs on one list are done, they make no new way from one party's room to another's, **if nothing else changes meanwhile.** If a side of a door between two parties is opened anyway, there's a job to lock it, ahead of routine work, and neither suite is released while it's open.
 - **Claiming a door.** A claim only succeeds if its job is due, so the door's two rooms are then one party's. While it stands, the desk can't take a room from that party, but only part of that is proved: the check objects exactly when a change would take one. That the desk's changes are put to that check, and are undone if it objects, is only tested. A claim doesn't stop someone from opening another of the party's doors to a stranger.
 - **Bookings.** Entering or rebooking a party books it each room that the desk asked for and it didn't have, and no other. It's refused unless the rooms asked for connect, and unless guests who have checked in keep one of theirs. Dropping the rooms that a party gives up is only tested.
+- **Guests keep their rooms.** A rebooking takes no room from guests who have checked in unless `gives_up` lists it, and they can't be canceled. That a listed room can be given up is only tested.
 - **Added rooms.** Guests who have checked in only get a room that's clean, has no other party checked in to it, and has each door out of their new suite locked on both sides. If no open door leads out of the suite from the rooms that they keep, no stranger can walk into any of it. That the added rooms are then theirs, and dirty, is only tested.
 - **Stays.** An entry or a rebooking is refused if its stay overlaps another party's in any of its rooms. Two stays count as overlapping exactly when some moment is in both. Checking in the party that's first due in a room makes no new overlap there.
 - **Offers.** An offer has exactly `size` rooms, which connect and are free for the whole stay. Its `among` is their whole group, and smaller groups come first. If any `size` free rooms connect, there's an offer from their group. Which of a group's rooms are picked, and the order of ties and of the rooms in a list, are only tested.

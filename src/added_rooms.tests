@@ -4,7 +4,7 @@ import keys { KeyChecks }
 import server/scenarios { Reply, TestClient }
 import ./model { Departure, Offer }
 import ./scene {
-  admin, arrive, book, claim_side, clean, depart, door_jobs, jobs_at, march, nights,
+  admin, arrive, book, claim_side, clean, depart, door_jobs, giving_up, jobs_at, march, nights,
   refusal, set_side, with_guests,
 }
 
@@ -97,7 +97,7 @@ test "guests can't take a room from a party whose door is claimed" {
 test "guests can add one room and give up another, which is then cleaned and offered" {
   with_guests((_, dee, a) => {
     expect rebook(dee, a, ["101", "102"]).status() == 204
-    expect rebook(dee, a, ["102", "103"]).status() == 204
+    expect dee.put("/parties/{a}", giving_up(["101"], nights(["102", "103"], 1, 3))).status() == 204
     expect all_jobs() == ["routine clean 101"]
 
     reply = dee.get("/vacancies?size=1&arrives_at={march(1, 15)}&departs_at={march(2, 11)}")
@@ -118,7 +118,7 @@ test "guests can stay on by giving up a room that's booked, with its door open, 
     }
 
     _ = book(nights(["101"], 3, 4))
-    expect rebook(dee, a, ["102", "103"], until: 5).status() == 204
+    expect dee.put("/parties/{a}", giving_up(["101"], nights(["102", "103"], 1, 5))).status() == 204
     expect all_jobs() == ["urgent lock 101", "urgent lock 102", "arrival clean 101"]
   })
 }

@@ -1,8 +1,8 @@
 import keys { KeyChecks }
 import server/scenarios { Reply, kill, move_clock, start }
 import ./scene {
-  add_clean_corridor, admin, arrive, claim_side, clean, depart, enter, entry, hire, hotel_rows,
-  jobs_at, set_side, with_server,
+  add_clean_corridor, admin, arrive, claim_side, clean, depart, enter, entry, giving_up, hire,
+  hotel_rows, jobs_at, set_side, with_server,
 }
 
 with scenarios
@@ -149,7 +149,7 @@ test "guests can check in under a claim, but can't check out or give up a room u
 
     _ = clean(ben, "2")
     expect_refusal(() => depart(family))
-    expect_refusal(() => rebook(family, ["1"], hour: 15))
+    expect_refusal(() => admin().put("/parties/{family}", giving_up(["2"], entry("Okafor", ["1"]))))
     _ = set_side(ana, "1", "2", :open)
     expect depart(family).status() == 204
   })

@@ -171,7 +171,11 @@ fn rebook(desk: Desk, edit tx: Tx, id: Int, rebooking: Rebooking) {
   stay = find_stay(edit tx, id)
   rooms = as_suite(edit tx, entry.rooms)
   (added, given_up) = (rooms.difference(stay.rooms), stay.rooms.difference(rooms))
-  if stay.is_checked_in and not stay.rooms.has_any(rooms) { fail already_checked_in() }
+  if stay.is_checked_in {
+    if not stay.rooms.has_any(rooms) { fail already_checked_in() }
+    refuse_unlisted(given_up, rebooking.gives_up)
+  }
+
   refuse_overlap(edit tx, id, rooms, Period { ..asked, is_checked_in: stay.is_checked_in })
   if stay.is_checked_in {
     if not added.is_empty() { refuse_unready(edit tx, Suite { party: id, rooms }, added) }
@@ -188,6 +192,16 @@ fn rebook(desk: Desk, edit tx: Tx, id: Int, rebooking: Rebooking) {
     unbook(desk, edit same, id, given_up)
     book(desk, edit same, id, added)
   })
+}
+
+// The clerk may have read the party before it added a room, so leaving one out isn't enough.
+fn refuse_unlisted(given_up: Set<Text>, gives_up: [RoomNumber]) {
+  room = given_up.difference(Set<Text>.of(gives_up)).keys().min() else return
+  fail error.with_sentence(
+    error.conflict(code: "room_in_use"),
+    `guests are in room {room}, and gives_up doesn't list it`,
+    [("room", room)],
+  )
 }
 
 // Guests walk straight into an added room, so this stands in for its release. No suite's holdups

@@ -2,8 +2,8 @@ import keys { KeyChecks }
 import server/scenarios
 import server/test_db
 import ./scene {
-  add_corridor, admin, arrive, clean, depart, enter, enter_without_end, entry, entry_between, hire,
-  hotel_rows, march, set_side, with_server,
+  add_corridor, admin, arrive, clean, depart, enter, enter_without_end, entry, entry_between,
+  giving_up, hire, hotel_rows, march, set_side, with_server,
 }
 
 with scenarios
@@ -153,7 +153,7 @@ test "a room that guests give up is locked off, and is cleaned before they can h
     expect arrive(id).status() == 204
     _ = clean(admin(), "2")
 
-    expect admin().put("/parties/{id}", entry("Okafor", ["1"])).status() == 204
+    expect admin().put("/parties/{id}", giving_up(["2"], entry("Okafor", ["1"]))).status() == 204
     jobs = admin().get("/jobs")
     expect jobs.text_at("jobs.0.purpose.kind") == "urgent"
     expect jobs.text_at("jobs.2.action") == "clean" and jobs.text_at("jobs.2.room") == "2"
