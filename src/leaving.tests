@@ -1,7 +1,11 @@
 // Guests who have checked in leave rooms, by checking out or giving them up.
 import keys { KeyChecks }
 import server/scenarios { TestClient }
-import ./scene { admin, book, giving_up, march, nights, refusal, with_guests }
+import server/test_db
+import ./scene {
+  admin, arrive, book, clean, connect, depart, giving_up, jobs_at, march, nights, refusal, set_side,
+  with_guests,
+}
 
 with scenarios
 with Keys, KeyChecks = scene.fake_keys()
@@ -13,6 +17,8 @@ fn with_guests_in_two_rooms(play: fn(TestClient, TestClient, Int)) {
     play(ana, dee, a)
   })
 }
+
+// ## Giving up a room
 
 test "a rebooking only takes a room from guests if it says that they give it up" {
   with_guests_in_two_rooms((_, dee, a) => {
@@ -65,5 +71,94 @@ test "an entry doesn't take gives_up, and a rebooking's has to list rooms" {
     ] {
       expect reply.status() == 400 and reply.text_at("field").starts_with("gives_up")
     }
+  })
+}
+
+// ## The doors that guests leave behind
+
+// "101>102" is room 101's side of its door to 102.
+fn open_sides() -> List<Text> {
+  test_db.rows("select room || '>' || neighbor from door_side where position = 'open'")
+    .filter_map(row => row[0])
+    .sorted()
+}
+
+// Returns each job in words, with the party that it's for, or else its kind.
+fn listed_jobs() -> List<Text> {
+  jobs_at(admin(), "/jobs").map(job => {
+    purpose = if job.purpose.kind == :arrival {
+      "{job.purpose.party}"
+    } else {
+      job.purpose.kind.name
+    }
+
+    "{job.action.name} {job.room}{job.door_to.map(to => ">{to}") else ""} for {purpose}"
+  })
+}
+
+test "strangers aren't let in on both sides of a door that the last guests may have opened" {
+  (first, second) = each(("101", "102"), ("102", "101"))
+  with_guests_in_two_rooms((ana, _, a) => {
+    expect listed_jobs() == [] and open_sides() == []
+    expect depart(a).status() == 204
+    expect open_sides() == ["101>102", "102>101"]
+    expect ana.get("/spaces").json_at("spaces.0") == `["101","102"]`
+    expect listed_jobs() == ["clean 101 for routine", "clean 102 for routine"]
+
+    b = book(nights(["101"], 3, 5))
+    c = book(nights(["102"], 3, 5))
+    expect listed_jobs()
+      == ["lock 101>102 for {b}", "lock 102>101 for {b}", "clean 101 for {b}", "clean 102 for {c}"]
+
+    for room in ["101", "102"] { expect clean(ana, room).status() == 204 }
+    for (room, neighbor) in [(first, second), (second, first)] {
+      for party in [b, c] { _ = refusal(409, "not_released", () => arrive(party)) }
+      expect set_side(ana, room, neighbor, :locked).status() == 204
+    }
+
+    for party in [b, c] { expect arrive(party).status() == 204 }
+  })
+}
+
+test "a room that guests give up is locked off from the one that they keep, just once" {
+  with_guests_in_two_rooms((ana, dee, a) => {
+    moved = giving_up(["101"], nights(["102", "103"], 1, 3))
+    expect dee.put("/parties/{a}", moved).status() == 204
+    expect open_sides() == ["101>102", "102>101"]
+    expect listed_jobs()
+      == ["lock 101>102 for urgent", "lock 102>101 for urgent", "clean 101 for routine"]
+
+    for (room, neighbor) in [("101", "102"), ("102", "101")] {
+      expect set_side(ana, room, neighbor, :locked).status() == 204
+    }
+
+    expect dee.put("/parties/{a}", moved).status() == 204
+    expect open_sides() == []
+  })
+}
+
+test "a door between two rooms that are given up is open, but not one between two that are kept" {
+  with_guests((_, dee, a) => {
+    expect dee.put("/parties/{a}", nights(["101", "102", "103", "104"], 1, 3)).status() == 204
+    fewer = giving_up(["101", "102", "103", "104"], nights(["101", "102"], 1, 3))
+    expect dee.put("/parties/{a}", fewer).status() == 204
+    expect open_sides() == ["102>103", "103>102", "103>104", "104>103"]
+  })
+}
+
+test "a door from a room that's given up to one that's added at the same time stays locked" {
+  with_guests_in_two_rooms((_, dee, a) => {
+    expect connect("101", "103", :locked).status() == 204
+    expect dee.put("/parties/{a}", giving_up(["101"], nights(["102", "103"], 1, 3))).status() == 204
+    expect open_sides() == ["101>102", "102>101"]
+  })
+}
+
+test "a party that never checked in leaves every door as it was" {
+  with_guests_in_two_rooms((_, dee, _) => {
+    b = book(nights(["103", "104", "105"], 1, 3))
+    expect dee.put("/parties/{b}", nights(["103", "104"], 1, 3)).status() == 204
+    expect dee.delete("/parties/{b}").status() == 204
+    expect open_sides() == []
   })
 }
