@@ -57,6 +57,7 @@ fn Model.add_door(edit self, room: Text, neighbor: Text, is_open: Bool) {
   if status != 204 { return }
   @open_sides[(room, neighbor)] = is_open
   @open_sides[(neighbor, room)] = is_open
+  @let_guests_use_their_doors()
 }
 
 fn Model.remove_door(edit self, room: Text, neighbor: Text) {
@@ -65,6 +66,7 @@ fn Model.remove_door(edit self, room: Text, neighbor: Text) {
   expect admin().delete("/rooms/{room}/doors/{neighbor}").status() == status
   if status == 204 {
     @open_sides.retain((side, _) => side != (room, neighbor) and side != (neighbor, room))
+    @doubtful_sides.retain(side => side != (room, neighbor) and side != (neighbor, room))
   }
 }
 
@@ -74,6 +76,8 @@ fn Model.report_side(edit self, room: Text, neighbor: Text, is_open: Bool, worke
   expect reply.status() == status
   if status != 204 { return }
   @open_sides[(room, neighbor)] = is_open
+  @doubtful_sides.swap_remove((room, neighbor))
+  @let_guests_use_their_doors()
   if worker.id == admin_id or @claimants.get((room, neighbor)) == worker.id {
     _ = @claimants.swap_remove((room, neighbor))
   }
@@ -168,6 +172,8 @@ fn Model.rebook(edit self, party: Guests, rooms: Set<Text>, hour: Int, end: Int,
     if party.is_in {
       @clean_rooms = @clean_rooms.difference(added).difference(left)
       expect rooms.all(room => @holder(room) == changed)
+      expect not added.any(room => @has_doubtful_way_out(room, rooms))
+      @let_guests_use_their_doors()
     }
   }
 }
@@ -184,8 +190,10 @@ fn Model.check_in(edit self, party: Guests) {
   status = if @status(party) == "released" { 204 } else { 409 }
   expect arrive(party.id).status() == status
   if status != 204 { return }
+  expect not party.rooms.any(room => @has_doubtful_way_out(room, party.rooms))
   @clean_rooms = @clean_rooms.difference(party.rooms)
   @parties = @without(party) + [Guests { ..party, is_in: true }]
+  @let_guests_use_their_doors()
 }
 
 fn Model.check_out(edit self, party: Guests) {
@@ -218,7 +226,7 @@ fn Model.turn_over(edit self, worker: Worker) {
 
 // ## Comparing
 
-data Door is json.Json { to: Text, claimed_by: Int? }
+data Door is json.Json { to: Text, this_side: Text, claimed_by: Int? }
 data Times is json.Json { arrives_at: Text, departs_at: Text? }
 
 fn expect_jobs(listed: [Job], wanted: [Job]) {
@@ -244,6 +252,7 @@ fn Model.expect_agreement(self, ana: TestClient) {
 
   for room in @rooms() {
     for door in json.decode<List<Door>>(ana.get("/rooms/{room}/doors").json_at("doors")) {
+      expect @open_sides.get((room, door.to)) == (door.this_side == "open")
       expect door.claimed_by == @claimants.get((room, door.to))
     }
   }
@@ -269,6 +278,10 @@ fn Model.expect_agreement(self, ana: TestClient) {
     expect json.decode<Times>(suite.body)
       == Times { arrives_at: time_at(party.hour), departs_at: party.end.map(end => time_at(end)) }
     expect suite.text_at("status") == @status(party)
+    if suite.text_at("status") == "released" {
+      expect not party.rooms.any(room => @has_doubtful_way_out(room, party.rooms))
+    }
+
     holdups = List.filled_by(suite.int_at("holdups.size"), at => suite.json_at("holdups.{at}"))
     expect holdups.sorted() == @holdups(party).sorted()
   }
@@ -335,6 +348,20 @@ const steps_around_guests: List<Step> = [
   :report_cleaning,
   :report_cleaning,
   :do_first_job,
+]
+
+const steps_around_leaving: List<Step> = [
+  :give_up_a_room,
+  :give_up_a_room,
+  :take_next_door,
+  :check_out,
+  :book,
+  :book_an_offer,
+  :check_in,
+  :report_side,
+  :report_cleaning,
+  :do_first_job,
+  :turn_over,
 ]
 
 fn pick<T: Copy>(edit rng: Rng, choices: [T]) -> T { choices[rng.below(choices.size)] }
@@ -483,5 +510,19 @@ test "guests who have checked in get the room next door just when the model says
     }
 
     model.play_day(steps_around_guests, staff, edit rng)
+  })
+}
+
+test "nobody is released beside a door that guests could have left open" (seed: u64) {
+  set_time_limit(120s)
+  with_server(() => {
+    staff = [housekeeper("ana"), housekeeper("bo"), manager()]
+    var rng = random.new(seed), model = set_up_hotel(edit rng, has_open_doors: false)
+    for room in numbers { model.report_cleaning(room, true) }
+    model.book(Set.of(numbers[..1]), hour: 12, end: 14)
+    model.turn_over(manager())
+    model.rebook(copy model.parties[0], Set.of(numbers[..2 + rng.below(3)]), 12, 14, gives_up: [])
+    model.book(Set.of([pick(edit rng, numbers[..4])]), hour: 15, end: 16)
+    model.play_day(steps_around_leaving, staff, edit rng)
   })
 }

@@ -13,6 +13,9 @@ pub data Model {
   open_sides: Map<(Text, Text), Bool> = Map(),  // This has both sides of every door.
   parties: List<Guests> = [],
   claimants: Map<(Text, Text), Int> = Map(),  // The account that has claimed a side.
+
+  // The sides that guests could have moved since they were last reported, whatever is recorded.
+  doubtful_sides: Set<(Text, Text)> = Set(),
 }
 
 pub fn Model.rooms(self) -> List<Text> { @housekeepers.keys().sorted() }
@@ -92,6 +95,22 @@ pub fn Model.breaks_a_claim(self, parties: List<Guests>) -> Bool {
 pub fn Model.is_fit_to_add(self, room: Text, wanted: Set<Text>) -> Bool {
   @clean_rooms.has(room) and not @open_sides.any((side, is_open) => {
     is_open and [side, (side.1, side.0)].any(((near, far)) => near == room and not wanted.has(far))
+  })
+}
+
+// Guests can open any door between their own rooms, at any moment, and tell nobody.
+pub fn Model.let_guests_use_their_doors(edit self) {
+  for party in @parties.filter(party => party.is_in) {
+    for side in @open_sides.keys() {
+      if party.rooms.has(side.0) and party.rooms.has(side.1) { @doubtful_sides.put(side) }
+    }
+  }
+}
+
+// Returns true if guests may have left either side open, of a door from `room` out of the suite.
+pub fn Model.has_doubtful_way_out(self, room: Text, suite: Set<Text>) -> Bool {
+  @doubtful_sides.any(((near, far)) => {
+    (near == room and not suite.has(far)) or (far == room and not suite.has(near))
   })
 }
 
