@@ -5,7 +5,7 @@ None.
 
 ## What must always hold
 1. No suite is released, and nobody is checked in, until all its rooms are clean and joined, and every door that leads outside it is locked on both sides. A room that's added after check-in needn't be joined, but it too must be clean, with each of its doors out of the suite locked on both sides.
-2. Rooms count as joined only through doors with both sides open, however long the chain.
+2. Rooms count as joined only through doors with both sides recorded open, however long the chain.
 3. No job joins two different parties' rooms, whichever of the listed jobs are done, and in whatever order.
 4. Nobody is released into a room that another party is still in. A departure time never frees a room by itself.
 5. A job for an earlier arrival is never listed after one for a later arrival.
@@ -17,6 +17,7 @@ None.
 11. Once a checked-in party's rebooking succeeds, it holds every room that it asked for.
 12. A rebooking that's refused changes nothing.
 13. Guests only lose a room at check-out, or when the desk names it in `gives_up`.
+14. Once guests leave a room, nobody is released on just one side of a door between it and their other rooms until both sides have since been reported locked.
 
 ## Other rules
 - A party's rooms must connect. The desk enters any other group as several parties.
@@ -40,6 +41,7 @@ None.
 - A room is dirty when it's added, at check-in and check-out, and when guests who have checked in take it or give it up.
 - A party that has checked in can lengthen or shorten its stay, and add and give up rooms, so long as it keeps one that it has. It can't be canceled. Checking out deletes the party.
 - Each item in `gives_up` has to be written as a room's number, but there needn't be such a room.
+- A door between a room that guests give up and one that they add in the same rebooking isn't recorded open, since they never had both.
 - A room that guests add is occupied at once, and is booked for their whole stay, which covers all earlier time. A party that has booked it for later keeps that booking, and waits.
 - Only the rooms that guests add have to be ready, and not those that they keep. A door to a room that they give up in the same rebooking leads out of the suite. The refusal names the lowest room that isn't ready, and says that it's dirty, or else which door is unlocked.
 - Each group of free, connecting rooms that's large enough gives one offer, smallest group first. Cleaning, door positions and claims don't matter, so entering an offer can still get `door_claimed`.

@@ -43,7 +43,7 @@ An account's role is `housekeeper`, `front_desk` or `manager`. A manager may use
 | | `GET /suites`, `GET /suites/:party` | Says if a suite is `held_up`, `released` or `checked_in`, and what holds it up |
 | | `GET /departures?until=…` | Lists the occupied rooms that are due out by then, and who needs each next |
 | | `GET /spaces` | Groups the rooms that open doors really join |
-| | `GET /rooms`, `GET /rooms/:room/doors` | Shows what was last reported, and `claimed_by` if a door's `this_side` is claimed |
+| | `GET /rooms`, `GET /rooms/:room/doors` | Shows what was last recorded, and `claimed_by` if a door's `this_side` is claimed |
 | Housekeepers | `PUT /rooms/:room/cleaning` | Reports a room clean or dirty |
 | | `POST /rooms/:room/doors/:neighbor/claim` | Claims the job to open that room's side of a door |
 | | `PUT /rooms/:room/doors/:neighbor` | Reports that room's side of a door `open` or `locked` |
@@ -81,7 +81,7 @@ To give guests who have checked in another room, rebook them with all the rooms 
     api PUT /parties/1 '{"name": "Okafor", "rooms": ["101", "102", "103"],
       "arrives_at": "2027-03-01T15:00:00Z", "departs_at": "2027-03-03T11:00:00Z"}'
 
-An added room is occupied and dirty from that moment, and is booked for their whole stay. A party that has booked it for later waits for it. The guests open the doors between their rooms themselves, so there's no job to open or lock those.
+An added room is occupied and dirty from that moment, and is booked for their whole stay. A party that has booked it for later waits for it. The guests open the doors between their rooms themselves, so there's no job to open or lock those while they have both rooms.
 
 **An added room has to be clean, with each of its doors out of the suite locked on both sides.** Otherwise the rebooking gets 409 `not_released`, and the message names the room or the door. So in the example above, Ana has to clean 103 first. A door that nobody is waiting for has no job to lock it, so ask a housekeeper.
 
@@ -92,6 +92,8 @@ An added room is occupied and dirty from that moment, and is booked for their wh
       "arrives_at": "2027-03-01T15:00:00Z", "departs_at": "2027-03-03T11:00:00Z"}'
 
 Listing a room that the party isn't leaving has no effect. A party that hasn't checked in needs no `gives_up`, and an entry doesn't take it.
+
+Nobody knows how guests left their doors. So when they leave a room, by checking out or giving it up, each door between it and another room that they had is recorded `open` on both sides. Jobs, spaces and holdups follow as from a report, and no other door changes. **Such a door may really be locked until someone reports it, even in a suite that's shown as joined.**
 
 ## Opening a door
 A list can go out of date, so **claim an `open` job at the door, and unlock it only if that gets 204.** Then report it. For a job to open 101's side of the door to 102:
@@ -132,7 +134,8 @@ Where the proofs stop:
 Checked by the database on every write: no room has two parties checked in, a departure is later than its arrival, two parties that have departures never overlap in a room, every door has two sides, and a claimed door's two rooms are held by one party.
 
 Only tested:
-- Reading and saving the data, which includes choosing each room's holder, making rooms dirty, and accepting valid requests. src/days.tests plays generated days in a hotel of five rooms, with every kind of change to rooms, doors, claims and parties, and with parties that have no departure. It compares each refusal and offer with a plain model's, and after each step the suites, holdups, spaces, claims, departures and job lists.
+- Reading and saving the data, which includes choosing each room's holder, making rooms dirty, and accepting valid requests. src/days.tests plays generated days in a hotel of five rooms, with every kind of change to rooms, doors, claims and parties, and with parties that have no departure. It compares each refusal and offer with a plain model's, and after each step the suites, holdups, spaces, doors, claims, departures and job lists.
+- That the doors that guests leave are recorded open. The generated days also check that nobody is released or let in beside a door that guests could have moved since its last report.
 - That a rebooking that's refused changes nothing, and the order of its refusals.
 - That the clock frees no room, and that a database from before stays had an end still opens.
 - That a suite's rooms are loaded along with all their neighbors. It's proved that those give the same verdict as the whole hotel.

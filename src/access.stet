@@ -133,6 +133,16 @@ pub fn sides() -> sql.Rows<Sides> { Sides.rows().read_only() }
 pub fn sides_to_set_up(_: Manager) -> sql.Writable<Sides, sql.Everyone> { Sides.rows() }
 pub fn sides_to_report(_: Housekeeping) -> sql.Writable<Sides, sql.Everyone> { Sides.rows() }
 
+// Nobody knows how guests left the doors between their rooms, so each that leads from a room that
+// they've left is taken to be open. This is the only change that the desk may make to a door.
+pub fn mark_doors_open(_: Desk, edit tx: Tx, had: Set<Text>, left: Set<Text>) {
+  tx.execute("""
+    update {Sides.rows()} set position = 'open'
+    where room = any({had}) and neighbor = any({had})
+      and (room = any({left}) or neighbor = any({left}))
+    """)
+}
+
 pub type Claims {}
 Claims is tables.Shared { name = "door_claim" }
 

@@ -63,7 +63,7 @@ fn set_up_staff(name: Str) -> Customer {
       ([housekeeper], "select * from party"),
       ([housekeeper], "select number, housekeeper from room"),
       ([housekeeper], "select room, neighbor from door_side"),
-      ([desk], "select * from door_side"),
+      ([desk], "select * from door_side"),  // No guests here have two rooms to leave.
       ([desk], "select * from door_claim"),
     ],
     never_sees: [([housekeeper], "select name from party")],

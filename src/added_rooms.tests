@@ -98,7 +98,7 @@ test "guests can add one room and give up another, which is then cleaned and off
   with_guests((_, dee, a) => {
     expect rebook(dee, a, ["101", "102"]).status() == 204
     expect dee.put("/parties/{a}", giving_up(["101"], nights(["102", "103"], 1, 3))).status() == 204
-    expect all_jobs() == ["routine clean 101"]
+    expect all_jobs() == ["urgent lock 101", "urgent lock 102", "routine clean 101"]
 
     reply = dee.get("/vacancies?size=1&arrives_at={march(1, 15)}&departs_at={march(2, 11)}")
     expect json.decode<List<Offer>>(reply.json_at("vacancies")) == [

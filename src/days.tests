@@ -171,6 +171,7 @@ fn Model.rebook(edit self, party: Guests, rooms: Set<Text>, hour: Int, end: Int,
     @parties = rebooked
     if party.is_in {
       @clean_rooms = @clean_rooms.difference(added).difference(left)
+      for room in left { @leave(party, room) }
       expect rooms.all(room => @holder(room) == changed)
       expect not added.any(room => @has_doubtful_way_out(room, rooms))
       @let_guests_use_their_doors()
@@ -202,6 +203,7 @@ fn Model.check_out(edit self, party: Guests) {
   if @breaks_a_claim(@without(party)) { return expect_conflict(reply, "door_claimed") }
   expect reply.status() == 204
   @clean_rooms = @clean_rooms.difference(party.rooms)
+  for room in party.rooms { @leave(party, room) }
   @parties = @without(party)
 }
 

@@ -98,6 +98,15 @@ pub fn Model.is_fit_to_add(self, room: Text, wanted: Set<Text>) -> Bool {
   })
 }
 
+// Records both sides of each door between the room and another of these guests' as open.
+pub fn Model.leave(edit self, party: Guests, room: Text) {
+  for other in party.rooms {
+    if not @has_door(room, other) { continue }
+    @open_sides[(room, other)] = true
+    @open_sides[(other, room)] = true
+  }
+}
+
 // Guests can open any door between their own rooms, at any moment, and tell nobody.
 pub fn Model.let_guests_use_their_doors(edit self) {
   for party in @parties.filter(party => party.is_in) {

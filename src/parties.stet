@@ -180,6 +180,7 @@ fn rebook(desk: Desk, edit tx: Tx, id: Int, rebooking: Rebooking) {
   if stay.is_checked_in {
     if not added.is_empty() { refuse_unready(edit tx, Suite { party: id, rooms }, added) }
     access.mark_dirty(desk, edit tx, added.union(given_up))
+    access.mark_doors_open(desk, edit tx, had: stay.rooms, left: given_up)
   }
 
   keeping_claims(desk, edit tx, same => {
@@ -377,5 +378,6 @@ fn check_out(desk: Desk, edit tx: Tx, id: Int) {
   }
 
   access.mark_dirty(desk, edit tx, stay.rooms)
+  access.mark_doors_open(desk, edit tx, had: stay.rooms, left: stay.rooms)
   remove_party(desk, edit tx, id)
 }
