@@ -4,7 +4,7 @@ import tasks
 import server/scenarios
 import ./scene {
   add_corridor, admin, arrive, claim_side, clean, connect, depart, door_jobs, book, enter, entry,
-  hire, nights, open_hotel, set_side, with_server, with_token,
+  hire, nights, open_hotel, set_side, with_guests, with_server, with_token,
 }
 
 with scenarios
@@ -90,6 +90,39 @@ test "when two parties that have checked in race for the room between them, just
     expect replies[winner].status() == 204 and replies[1 - winner].text_at("code") == "room_booked"
     expect dee.get("/parties/{parties[winner]}").int_at("rooms.size") == 2
     expect dee.get("/parties/{parties[1 - winner]}").int_at("rooms.size") == 1
+  })
+}
+
+test "when one clerk adds a room as another lengthens the stay without it, the guests keep it" {
+  set_time_limit(120s)
+  with_guests((_, dee, a) => {
+    (added, lengthened) = simulate(
+      only: [],
+      () => tasks.all(
+        () => dee.put("/parties/{a}", nights(["101", "102"], 1, 3)),
+        () => admin().put("/parties/{a}", nights(["101"], 1, 4)),
+      ),
+    )
+
+    expect added.status() == 204 and dee.get("/parties/{a}").json_at("rooms") == `["101","102"]`
+    expect lengthened.status() == 204 or lengthened.text_at("code") == "room_in_use"
+  })
+}
+
+// If the rebooking comes second, there's no party left to add a room.
+test "when guests add a room as they're checked out, its door is open just if they had it" {
+  set_time_limit(120s)
+  with_guests((ana, dee, a) => {
+    (added, departed) = simulate(
+      only: [],
+      () => tasks.all(
+        () => dee.put("/parties/{a}", nights(["101", "102"], 1, 3)).status(),
+        () => depart(a).status(),
+      ),
+    )
+
+    is_open = ana.get("/spaces").json_at("spaces.0") == `["101","102"]`
+    expect (added, departed) == (if is_open { 204 } else { 404 }, 204)
   })
 }
 

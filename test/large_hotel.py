@@ -4,6 +4,7 @@
 Yesterday the whole hotel was one suite. Today it's a party in every two rooms.
 Tomorrow it's one suite again, and its doors are claimed as the desk tries to give rooms away.
 Next, guests in one room take all of the others.
+Then guests who have every room lock all the doors, give up half of the rooms, and check out.
 After that, the desk's callers all try to sell the same night.
 Set ROOMS to try another size.
 """
@@ -167,6 +168,24 @@ def take_every_room():
     assert [job["room"] for job in call("GET", "/jobs")["jobs"]] == ROOMS
 
 
+def leave_every_room():
+    guests = enter(ROOMS, day=2)
+    together(do_job, call("GET", "/jobs")["jobs"])
+    check_in(guests)
+    locks = [{"action": "lock", "room": room, "door_to": to} for room, to in zip(ROOMS, ROOMS[1:])]
+    together(do_job, locks)
+
+    kept, left = ROOMS[: len(ROOMS) // 2], ROOMS[len(ROOMS) // 2 :]
+    fewer = {"name": "Okafor", "rooms": kept, **night(2)}
+    refusal = call("PUT", f"/parties/{guests}", {**fewer, "gives_up": left[:-1]}, 409)
+    assert refusal["code"] == "room_in_use" and left[-1] in refusal["error"]
+    call("PUT", f"/parties/{guests}", {**fewer, "gives_up": ROOMS}, 204)
+    assert call("GET", "/spaces")["spaces"] == [[room] for room in kept[:-1]] + [kept[-1:] + left]
+
+    call("POST", f"/parties/{guests}/check-out", status=204)
+    assert call("GET", "/spaces")["spaces"] == [ROOMS]
+
+
 def try_to_sell(rooms):
     status, reply = send("POST", "/parties", {"name": "Silva", "rooms": rooms, **night(3)})
     assert status == 201 or (status, reply["code"]) == (409, "room_booked"), reply
@@ -197,6 +216,7 @@ with subprocess.Popen([os.environ["PROGRAM"]], env={**os.environ, "ADMIN_TOKEN":
         turn_over()
         join_again()
         take_every_room()
+        leave_every_room()
         sell_one_night()
     finally:
         server.terminate()
