@@ -2,7 +2,8 @@ import keys { KeyChecks }
 import server/scenarios
 import ./scene {
   add_clean_corridor, add_corridor, add_room, admin, arrive, clean, door_jobs, enter,
-  enter_without_end, entry, entry_between, hire, jobs_at, set_side, with_server,
+  enter_without_end, entry, entry_between, hire, jobs_at, nights, set_side, with_guests,
+  with_server,
 }
 
 with scenarios
@@ -23,6 +24,31 @@ test "each housekeeper gets the jobs inside their own rooms, earliest arrival fi
 
     // Room 2 has no housekeeper, so its two jobs are only on the whole list.
     expect ana.get("/jobs").int_at("jobs.size") == 5
+  })
+}
+
+test "an urgent job in a room with no housekeeper is on everyone's own list" {
+  with_guests((ana, dee, a) => {
+    (_, bo) = hire("Bo", :housekeeper)
+    expect dee.put("/parties/{a}", nights(["101", "102"], 1, 3)).status() == 204
+    for room in ["103", "105"] { expect add_room(room).status() == 204 }
+    expect set_side(ana, "103", "102", :open).status() == 204
+    expect ana.put("/rooms/105/cleaning", `{"is_clean":false}`).status() == 204
+
+    expect jobs_at(ana, "/jobs").map(job => job.room) == ["103", "105"]
+    for client in [copy ana, copy bo, copy dee, admin()] {
+      expect client.get("/jobs/mine").json_at("jobs")
+        == `[{"action":"lock","room":"103","door_to":"102","purpose":{"kind":"urgent"}}]`
+    }
+
+    // It keeps its place among a housekeeper's own.
+    expect set_side(ana, "102", "103", :open).status() == 204
+    expect ana.put("/rooms/104/cleaning", `{"is_clean":false}`).status() == 204
+    expect jobs_at(ana, "/jobs/mine") == jobs_at(ana, "/jobs")[..3]
+
+    expect add_room("103", housekeeper: 2).status() == 204
+    expect jobs_at(ana, "/jobs/mine").map(job => job.room) == ["102", "103", "104"]
+    for client in [copy bo, copy dee] { expect jobs_at(client, "/jobs/mine") == [] }
   })
 }
 
