@@ -57,6 +57,20 @@ pub proof fn a_door_between_parties_is_locked_again(hotel: Hotel, room: Text, ne
   when_to_lock(hotel, plan(hotel), room, neighbor)
 }
 
+// ## No urgent job goes unseen
+
+// Staff may only ever look at their own lists.
+pub proof fn every_urgent_job_is_on_an_own_list(hotel: Hotel, staff: [Int], job: Job) {
+  // The database sees to this.
+  require staff.size > 0,
+    every _, room in hotel.rooms {
+      if room.housekeeper is some(account) { staff.has(account) }
+    }
+
+  require plan(hotel).has(job), job.purpose == :urgent
+  claim any account in staff { plan_for(hotel, account).has(job) }
+}
+
 // ## Earlier arrivals come first
 
 // If a suite is waiting for a job, then all the jobs up to that one are urgent, or are for arrivals
