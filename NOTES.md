@@ -1,7 +1,7 @@
 # Notes
 
 ## Open questions
-None.
+- **Should an urgent job be on everyone's own list if its room's housekeeper has had their token revoked?** The room still has a housekeeper, so the job is only on that account's list and on `/jobs`. Nobody who works from their own list sees it until a manager reassigns the room.
 
 ## What must always hold
 1. No suite is released, and nobody is checked in, until all its rooms are clean and joined, and every door that leads outside it is locked on both sides. A room that's added after check-in needn't be joined, but it too must be clean, with each of its doors out of the suite locked on both sides.
@@ -18,6 +18,7 @@ None.
 12. A rebooking that's refused changes nothing.
 13. Guests only lose a room at check-out, or when the desk names it in `gives_up`.
 14. Once guests leave a room, nobody is released on just one side of a door between it and their other rooms until both sides have since been reported locked.
+15. Every urgent job is on someone's own list.
 
 ## Other rules
 - A party's rooms must connect. The desk enters any other group as several parties.
@@ -36,7 +37,7 @@ None.
 - The desk's `door_claimed` gives the claimant's name and id, and if several claims stand in the way, it names the first by room. A housekeeper's gives only the id, and accounts are otherwise for managers alone.
 - A party's doors get no job to open them while a door out of its rooms has both sides open, or if their rooms are already joined another way.
 - There's no job to clean an occupied room, to open a door for guests who have checked in, or to lock a door between two rooms that nobody holds.
-- A job belongs to the housekeeper of the room that it's done in. If the room has none, it's only on the whole list. Any housekeeper may report on any room.
+- A job belongs to the housekeeper of the room that it's done in. If the room has none, it's only on the whole list, unless it's urgent. Any housekeeper may report on any room.
 - One arrival's jobs go lock, clean, open. Parties that arrive together are served in the order that they were entered.
 - A room is dirty when it's added, at check-in and check-out, and when guests who have checked in take it or give it up.
 - A party that has checked in can lengthen or shorten its stay, and add and give up rooms, so long as it keeps one that it has. It can't be canceled. Checking out deletes the party.

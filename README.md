@@ -57,7 +57,7 @@ An account's role is `housekeeper`, `front_desk` or `manager`. A manager may use
 | | `POST`, `DELETE /accounts/:id/token` | Replaces or revokes an account's token |
 | Anyone | `GET /healthz` | Says if the server is up, without asking the database |
 
-A job's `action` is `lock`, `clean` or `open`, and it leaves the list when its result is reported. The `kind` of its `purpose` sets its place: `urgent` if it locks either side of a door out of an occupied room, then `arrival` by the time of the arrival that waits for it, and then `routine`.
+A job's `action` is `lock`, `clean` or `open`, and it leaves the list when its result is reported. The `kind` of its `purpose` sets its place: `urgent` if it locks either side of a door out of an occupied room, then `arrival` by the time of the arrival that waits for it, and then `routine`. `/jobs/mine` has the jobs in the caller's rooms, and whatever their role, each `urgent` job in a room with no housekeeper.
 
 A holdup's `reason` is `occupied` or `reserved` (another party is in the room, or is due there first, and the holdup gives its `departs_at`), `dirty`, `open_door` or `unlocked_door` (a door out of the suite has both sides open, or just one), or `not_joined`.
 
@@ -112,7 +112,7 @@ Proved, for any hotel as it was read from the database:
 - **Release.** A party that hasn't checked in is shown as released, and can check in, exactly when it holds all its rooms, they're clean and joined, and every door out of them is locked on both sides. Nobody can then walk in from another room, and none of those rooms is released to another party.
 - **Holdups.** A suite that's held up says why. Each holdup is true, and none is left out.
 - **Spaces.** A door with either side locked isn't passable. Each room is in one space, with just the rooms that a guest could walk to from it.
-- **Jobs.** `/jobs` lists exactly the jobs that are due by the rules in NOTES.md, each with its purpose and its room's housekeeper, in the order given under Routes. `/jobs/mine` lists exactly the caller's, in that order too.
+- **Jobs.** `/jobs` lists exactly the jobs that are due by the rules in NOTES.md, each with its purpose and its room's housekeeper, in the order given under Routes. `/jobs/mine` lists exactly the caller's and the urgent ones that have no housekeeper, in that order too. So every urgent job is on some account's own list, though that account may have no working token.
 - **Earlier arrivals first.** A job that a suite is waiting for is never listed after one for a later arrival. No job names a party whose suite is ready.
 - **The jobs are enough.** Once a party holds all its rooms, and they connect, doing one whole list and then the next releases its suite, if nothing else changes meanwhile.
 - **No job joins two parties.** Whichever jobs on one list are done, they make no new way from one party's room to another's, **if nothing else changes meanwhile.** If a side of a door between two parties is opened anyway, there's a job to lock it, ahead of routine work, and neither suite is released while it's open.

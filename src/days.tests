@@ -239,7 +239,8 @@ fn expect_jobs(listed: [Job], wanted: [Job]) {
 
 fn Model.expect_agreement(self, ana: TestClient) {
   expect_jobs(jobs_at(ana, "/jobs"), @jobs())
-  expect_jobs(jobs_at(ana, "/jobs/mine"), @jobs().filter(job => job.housekeeper == ana_id))
+  expect_jobs(jobs_at(ana, "/jobs/mine"), @own_jobs(ana_id))
+  expect_jobs(jobs_at(admin(), "/jobs/mine"), @own_jobs(admin_id))
   expect ana.get("/spaces").json_at("spaces") == json.encode(@spaces_among(@rooms()))
 
   for until in [15, 23] {

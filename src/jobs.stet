@@ -34,15 +34,21 @@ pub fn plan(hotel: Hotel) -> List<Job> {
   jobs
 }
 
-// Returns the jobs that are done in one housekeeper's rooms.
-pub fn plan_for(hotel: Hotel, housekeeper: Int) -> List<Job> {
+// Returns the jobs in one account's rooms, and the urgent ones in rooms that have no housekeeper.
+pub fn plan_for(hotel: Hotel, account: Int) -> List<Job> {
   claim every job: Job {
-    result.has(job) == (job.is_due(hotel) and job.housekeeper == housekeeper)
+    result.has(job)
+      == (job.is_due(hotel) and match job.housekeeper {
+        some(housekeeper) => housekeeper == account
+        none => job.purpose == :urgent
+      })
   }
 
   claim is_in_order(result)
 
-  plan(hotel).filter(job => job.housekeeper == housekeeper)
+  plan(hotel).filter(job => {
+    job.housekeeper == account or (job.housekeeper is none and job.purpose == :urgent)
+  })
 }
 
 // Returns true if the job to open this side is listed.

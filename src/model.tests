@@ -281,3 +281,9 @@ pub fn Model.jobs(self) -> List<Job> {
 
   jobs
 }
+
+pub fn Model.own_jobs(self, account: Int) -> List<Job> {
+  unassigned = @jobs().filter(job => job.housekeeper is none)
+  unassigned.filter(job => job.purpose.kind == :urgent)
+    + @jobs().filter(job => job.housekeeper == account)
+}
