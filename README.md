@@ -61,7 +61,9 @@ A job's `action` is `lock`, `clean` or `open`, and it leaves the list when its r
 
 A holdup's `reason` is `occupied` or `reserved` (another party is in the room, or is due there first, and the holdup gives its `departs_at`), `dirty`, `open_door` or `unlocked_door` (a door out of the suite has both sides open, or just one), or `not_joined`.
 
-Accounts, rooms, parties and suites come in pages, so pass a reply's `next` as `?after=`. A write that's sent again with the same `Idempotency-Key` header is only done once, apart from replacing a token and claiming a job, which are answered afresh.
+Accounts, rooms, parties and suites come in pages, so pass a reply's `next` as `?after=`.
+
+A write that's sent again with the same `Idempotency-Key` header **within a day** is only done once, apart from replacing a token and claiming a job, which are answered afresh. After 24 hours the key is forgotten, and a repeat is done again, so an old report could record an open door as locked. **A client must drop a report that's a day old, and have the door looked at again.** The same goes for a report of cleaning.
 
 ## Stays
 A party needs an `arrives_at` and a later `departs_at`, and it and its suite show both. Its stay runs up to its departure but doesn't include it, and once it has checked in, covers all earlier time too. An entry or a rebooking that would overlap another party's stay gets 409 `room_booked`, and the message names the room and that party's id. The clock changes nothing, so guests who overstay and no-shows hold their rooms until the desk acts.
@@ -143,4 +145,4 @@ Only tested:
 - That no job, holdup, offer or room due out is listed twice, and that a door inside a booked suite can't be removed.
 - Roles, that the desk is told the right claimant's name, and that nothing a housekeeper is sent depends on a guest's name.
 - That confirming a token refuses one that has been revoked or replaced. A write that has already been confirmed may still finish, and counts as having come first.
-- Retries, callers who race, and that generated requests never get a 500.
+- Retries and how long their keys last, callers who race, and that generated requests never get a 500.

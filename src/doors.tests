@@ -1,5 +1,5 @@
 import keys { KeyChecks }
-import server/scenarios
+import server/scenarios { move_clock }
 import ./scene { add_corridor, connect, admin, enter, hire, set_side, with_server }
 
 with scenarios
@@ -49,5 +49,21 @@ test "there's no door to remove between the two ends of a suite" {
     add_corridor(3, :open)
     expect enter(admin(), "Okafor", ["1", "2", "3"]).status() == 201
     expect admin().delete("/rooms/1/doors/3").status() == 404
+  })
+}
+
+// README.md gives this limit, which is the server library's.
+test "a report that's repeated with its key is ignored for a day, and is then saved again" {
+  (delay, position) = each((23h + 59m, "open"), (24h + 1m, "locked"))
+  with_server(() => {
+    (_, ana) = hire("Ana", :housekeeper)
+    add_corridor(2, :open)
+    phone = ana.with_header("idempotency-key", "k")
+    expect set_side(phone, "1", "2", :locked).status() == 204
+    expect set_side(ana, "1", "2", :open).status() == 204
+
+    move_clock(delay)
+    expect set_side(phone, "1", "2", :locked).status() == 204
+    expect ana.get("/rooms/1/doors").text_at("doors.0.this_side") == position
   })
 }
