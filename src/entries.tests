@@ -1,0 +1,81 @@
+// The names and times that can be saved.
+import json
+import keys { KeyChecks }
+import server/db
+import server/scenarios { Reply }
+import server/test_db
+import ./scene {
+  admin, arrive, book, depart, entry_between, hotel_rows, march, nights, open_hotel, with_server,
+}
+
+with scenarios
+with Keys, KeyChecks = scene.fake_keys()
+
+fn add_account(name: Str) -> Reply {
+  admin().post("/accounts", json.object().put("name", name).put("role", "housekeeper").finish())
+}
+
+// Expects the body to be refused for that field, both as an entry and as that party's rebooking.
+fn expect_bad_field(field: Str, party: Int, body: Str) {
+  before = hotel_rows()
+  for reply in [admin().post("/parties", body), admin().put("/parties/{party}", body)] {
+    expect reply.status() == 400 and reply.text_at("field") == field
+  }
+
+  expect hotel_rows() == before
+}
+
+test "a name that's blank or has a NUL is refused, and any other is saved as it's sent" {
+  with_server(() => {
+    (_, dee) = open_hotel()
+    a = book(nights(["101"], 1, 3))
+    for name in [" ", "\t\n", "a\u{0}b"] {
+      expect_bad_field("name", a, entry_between(name, ["105"], march(1, 15), march(3, 11)))
+      reply = add_account(name)
+      expect reply.status() == 400 and reply.text_at("field") == "name"
+    }
+
+    b = book(entry_between(" Okafor ", ["105"], march(1, 15), march(3, 11)))
+    expect dee.get("/parties/{b}").text_at("name") == " Okafor "
+    expect add_account(" Okafor ").status() == 201
+    expect admin().get("/accounts").text_at("items.3.name") == " Okafor "
+  })
+}
+
+test "a stay has to be within the years 1 to 9999 in UTC" {
+  with_server(() => {
+    (_, dee) = open_hotel()
+    a = book(nights(["101"], 1, 3))
+    too_late = entry_between("B", ["105"], march(1, 15), "9999-12-31T23:00:00-05:00")
+    expect_bad_field("departs_at", a, too_late)
+    too_early = entry_between("B", ["105"], "0001-01-01T00:00:00+05:00", march(3, 11))
+    expect_bad_field("arrives_at", a, too_early)
+
+    b = book(entry_between("B", ["105"], march(1, 15), "9999-12-31T23:00:00Z"))
+    expect dee.get("/parties/{b}").text_at("departs_at") == "9999-12-31T23:00:00.000Z"
+  })
+}
+
+test "a name or a time that was saved before it would be refused still shows" {
+  with_server(() => {
+    (ana, dee) = open_hotel()
+    a = book(nights(["101"], 1, 3))
+    with db.Pool = db.new_pool(), db.Db = test_db.of_scene() {
+      expect db.execute("update account set name = ' ' where id = 2") == 1
+      expect db.execute("""
+        update party set name = ' ', arrives_at = '0001-01-01T00:00:00+05:00',
+          departs_at = '9999-12-31T23:00:00-05:00'
+        """)
+        == 1
+    }
+
+    expect admin().get("/accounts").text_at("items.1.name") == " "
+    expect dee.get("/parties/{a}").text_at("name") == " "
+    for listed in [dee.get("/parties"), ana.get("/suites")] {
+      expect listed.text_at("items.0.arrives_at") == "0000-12-31T19:00:00.000Z"
+      expect listed.text_at("items.0.departs_at") == "+010000-01-01T04:00:00.000Z"
+    }
+
+    expect arrive(a).status() == 204 and depart(a).status() == 204
+  })
+}
