@@ -79,3 +79,64 @@ test "a name or a time that was saved before it would be refused still shows" {
     expect arrive(a).status() == 204 and depart(a).status() == 204
   })
 }
+
+// ## Whatever is sent is either refused with its field, or can be read back and sent again
+
+// Expects the body to be saved as that party's rebooking, and then as an entry, from what's shown.
+// Returns the new party's id.
+fn expect_saved(party: Int, body: Str) -> Int {
+  expect admin().put("/parties/{party}", body).status() == 204
+  shown = admin().get("/parties/{party}")
+  expect shown.text_at("name") == json.parse(body).at("name").text()
+  expect admin().delete("/parties/{party}").status() == 204
+  (arrives_at, departs_at) = (shown.text_at("arrives_at"), shown.text_at("departs_at"))
+  book(entry_between(shown.text_at("name"), ["101"], arrives_at, departs_at))
+}
+
+test "a name is saved just if it has something to read, and no NUL" {
+  blanks: List<Text> = ["", " ", "\t", "\n", "\r", "\u{c}", "\u{a0}", "\u{2028}", "\u{3000}"]
+  pieces = blanks + ["\u{0}", "a", "李", "-"]
+  first = pieces[each(0..pieces.size)]
+  with_server(() => {
+    _ = open_hotel()
+    var party = book(nights(["101"], 1, 3))
+    for second in pieces {
+      name = "{first}{second}"
+      body = entry_between(name, ["101"], march(1, 15), march(3, 11))
+      added = add_account(name)
+      if name.has(0) or (blanks.has(first) and blanks.has(second)) {
+        expect added.status() == 400 and added.text_at("field") == "name"
+        expect_bad_field("name", party, body)
+      } else {
+        expect added.status() == 201
+        party = expect_saved(party, body)
+      }
+    }
+  })
+}
+
+test "a time near either end of the calendar is saved just if it's in range in UTC" {
+  offset = each(-23, -5, -1, 0, 1, 5, 23)
+  zone = "{if offset < 0 { "-" } else { "+" }}{offset.abs().zero_pad(2)}:00"
+  with_server(() => {
+    _ = open_hotel()
+    var party = book(nights(["101"], 1, 3))
+    for hour in [0, 1, 4, 5, 18, 19, 22, 23] {
+      for rest in ["00:00", "59:59.999999"] {
+        time = "T{hour.zero_pad(2)}:{rest}{zone}"
+        for (field, from, to, is_in_range) in [
+          ("arrives_at", "0000-12-31{time}", march(3, 11), hour - offset >= 24),
+          ("arrives_at", "0001-01-01{time}", march(3, 11), hour - offset >= 0),
+          ("departs_at", march(1, 15), "9999-12-31{time}", hour - offset < 24),
+        ] {
+          body = entry_between("Okafor", ["101"], from, to)
+          if is_in_range {
+            party = expect_saved(party, body)
+          } else {
+            expect_bad_field(field, party, body)
+          }
+        }
+      }
+    }
+  })
+}
