@@ -51,5 +51,7 @@
 - Housekeepers see a party's id, and never its name.
 - A room can't be removed while it has a door or a booking, nor a door while one party has booked both of its rooms. Two rooms have at most one door between them.
 - A room's number is 1 to 20 digits, capitals or hyphens, and a name is 1 to 200 characters.
+- A name can't have a NUL or be blank, which includes one of only Unicode's other spaces, such as the no-break and zero-width ones. Any other is saved as it's sent.
+- The limits on names and times only apply to what's being saved. Whatever is already saved still shows, and `/vacancies` and `/departures` can be asked about any time.
 - Revoking a token ends only that token. Those that a dismissed manager handed out keep working, including one for the admin's account, which also outlasts a change of ADMIN_TOKEN. A housekeeper keeps their rooms until a manager reassigns them by hand.
 - ADMIN_TOKEN can only be revoked by changing that setting. Revoking the admin account's token succeeds, but only ends one that was issued for it.

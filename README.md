@@ -66,7 +66,7 @@ Accounts, rooms, parties and suites come in pages, so pass a reply's `next` as `
 A write that's sent again with the same `Idempotency-Key` header **within a day** is only done once, apart from replacing a token and claiming a job, which are answered afresh. After 24 hours the key is forgotten, and a repeat is done again, so an old report could record an open door as locked. **A client must drop a report that's a day old, and have the door looked at again.** The same goes for a report of cleaning.
 
 ## Stays
-A party needs an `arrives_at` and a later `departs_at`, and it and its suite show both. Its stay runs up to its departure but doesn't include it, and once it has checked in, covers all earlier time too. An entry or a rebooking that would overlap another party's stay gets 409 `room_booked`, and the message names the room and that party's id. The clock changes nothing, so guests who overstay and no-shows hold their rooms until the desk acts.
+A party needs an `arrives_at` and a later `departs_at`, both in the years 1 to 9999 in UTC, and it and its suite show them. Its stay runs up to its departure but doesn't include it, and once it has checked in, covers all earlier time too. An entry or a rebooking that would overlap another party's stay gets 409 `room_booked`, and the message names the room and that party's id. The clock changes nothing, so guests who overstay and no-shows hold their rooms until the desk acts.
 
 To find rooms, ask `/vacancies`. Free rooms that connect through free rooms form a group, and each group of at least `size` gives one offer, smallest group first. Its `among` is the whole group, and its `rooms` start from the lowest and keep adding the lowest that's next door. An offer holds nothing, so enter the party to get the rooms. In a query, write a time zone's `+` as `%2B`.
 
@@ -143,6 +143,7 @@ Only tested:
 - That a suite's rooms are loaded along with all their neighbors. It's proved that those give the same verdict as the whole hotel.
 - That a job has one claimant, that a listed job can be claimed, and what ends a claim.
 - That no job, holdup, offer or room due out is listed twice, and that a door inside a booked suite can't be removed.
+- That a blank name, a name with a NUL and a time that's out of range get 400 with their `field`, and that any that were already saved still show.
 - Roles, that the desk is told the right claimant's name, and that nothing a housekeeper is sent depends on a guest's name.
 - That confirming a token refuses one that has been revoked or replaced. A write that has already been confirmed may still finish, and counts as having come first.
 - Retries and how long their keys last, callers who race, and that generated requests never get a 500.

@@ -18,7 +18,8 @@ pub fn add_routes(edit router: http.Router<Login>) {
   router.change("DELETE /accounts/:id/token", revoke_token)
 }
 
-pub type Name = Text where 1 <= it.char_count() <= 200
+type ShortText = Text where 1 <= it.char_count() <= 200
+pub type Name = ShortText where not it.is_blank() and not it.has(0), "can't be blank or have a NUL"
 
 data Account is Json, Row { id: Int, name: Text, role: Role }
 

@@ -3,6 +3,7 @@ import error
 import format
 import json { Json }
 import sql { Row }
+import time { Date }
 import server/db { Page, Tx }
 import server/http { Created }
 import server/owned
@@ -81,8 +82,14 @@ fn list_vacancies(_: Desk, edit tx: Tx, search: Search) -> VacancyList {
   VacancyList { vacancies: vacancies.offers(hotel, free, search.size) }
 }
 
+const year_1 = Date { year: 1, month: 1, day: 1 }.start_of_day()
+const year_10000 = Date { year: 9999, month: 12, day: 31 }.start_of_day() + 24h
+
+// A time zone's offset can take a time out of the year that it's written in.
+type StayTime = Moment where year_1 <= it < year_10000, "must be in the years 1 to 9999 in UTC"
+
 type RoomNumbers = List<RoomNumber> where it.size > 0, "can't be empty"
-data Entry is Json { name: Name, arrives_at: Moment, departs_at: Moment, rooms: RoomNumbers }
+data Entry is Json { name: Name, arrives_at: StayTime, departs_at: StayTime, rooms: RoomNumbers }
 
 spec fn Entry.period(self, is_checked_in: Bool) -> Period {
   Period { arrives_at: @arrives_at, departs_at: @departs_at, is_checked_in }
