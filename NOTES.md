@@ -1,8 +1,5 @@
 # Notes
 
-## Open questions
-- **Should an urgent job be on everyone's own list if its room's housekeeper has had their token revoked?** The room still has a housekeeper, so the job is only on that account's list and on `/jobs`. Nobody who works from their own list sees it until a manager reassigns the room.
-
 ## What must always hold
 1. No suite is released, and nobody is checked in, until all its rooms are clean and joined, and every door that leads outside it is locked on both sides. A room that's added after check-in needn't be joined, but it too must be clean, with each of its doors out of the suite locked on both sides.
 2. Rooms count as joined only through doors with both sides recorded open, however long the chain.
@@ -53,5 +50,5 @@
 - A room's number is 1 to 20 digits, capitals or hyphens, and a name is 1 to 200 characters.
 - A name can't have a NUL or be blank, which includes one of only Unicode's other spaces, such as the no-break and zero-width ones. Any other is saved as it's sent.
 - The limits on names and times only apply to what's being saved. Whatever is already saved still shows, and `/vacancies` and `/departures` can be asked about any time.
-- Revoking a token ends only that token. Those that a dismissed manager handed out keep working, including one for the admin's account, which also outlasts a change of ADMIN_TOKEN. A housekeeper keeps their rooms until a manager reassigns them by hand.
+- Revoking a token ends only that token. Those that a dismissed manager handed out keep working, including one for the admin's account, which also outlasts a change of ADMIN_TOKEN. A housekeeper keeps their rooms until a manager reassigns them by hand, and until then even those rooms' urgent jobs are only on that account's list and `/jobs`.
 - ADMIN_TOKEN can only be revoked by changing that setting. Revoking the admin account's token succeeds, but only ends one that was issued for it.
