@@ -1,7 +1,7 @@
 import keys { KeyChecks }
 import tasks
 import server/scenarios { anonymous, wait }
-import ./scene { admin, hire, with_server }
+import ./scene { admin, hire, with_server, with_token }
 
 with scenarios
 with Keys, KeyChecks = scene.fake_keys()
@@ -30,5 +30,15 @@ test "a manager can't undo a revocation by asking for a new token just before it
     )
 
     expect (replaced, revoked) == (401, 204)
+  })
+}
+
+test "revoking the admin's token ends one that was issued for it, but not ADMIN_TOKEN" {
+  with_server(() => {
+    issued = with_token("issued", admin().post("/accounts/1/token", "").text_at("token"))
+    expect issued.get("/accounts").status() == 200 and admin().get("/accounts").status() == 200
+
+    expect admin().delete("/accounts/1/token").status() == 204
+    expect issued.get("/accounts").status() == 401 and admin().get("/accounts").status() == 200
   })
 }

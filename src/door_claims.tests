@@ -1,8 +1,8 @@
 import keys { KeyChecks }
 import server/scenarios { Reply, kill, move_clock, start }
 import ./scene {
-  add_clean_corridor, admin, arrive, claim_side, clean, depart, enter, entry, giving_up, hire,
-  hotel_rows, jobs_at, set_side, with_server,
+  add_clean_corridor, add_room, admin, arrive, book, claim_side, clean, depart, door_jobs, enter,
+  entry, giving_up, hire, hotel_rows, jobs_at, nights, set_side, with_guests, with_server,
 }
 
 with scenarios
@@ -54,6 +54,18 @@ test "a job has one claimant, until they report that side" {
     }
 
     expect ana.get("/suites/{family}").text_at("status") == "released"
+  })
+}
+
+test "a housekeeper can claim a job that isn't on their own list" {
+  with_guests((_, _, _) => {
+    (_, bo) = hire("Bo", :housekeeper)
+    for room in ["103", "104"] { expect add_room(room).status() == 204 }
+    b = book(nights(["103", "104"], 1, 3))
+    expect door_jobs() == ["arrival open 103>104", "arrival open 104>103"]
+    expect jobs_at(bo, "/jobs").map(job => job.purpose.party) == [b, b]
+    expect jobs_at(bo, "/jobs/mine") == []
+    expect claim_side(bo, "103", "104").status() == 204
   })
 }
 

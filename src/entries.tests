@@ -5,7 +5,8 @@ import server/db
 import server/scenarios { Reply }
 import server/test_db
 import ./scene {
-  admin, arrive, book, depart, entry_between, hotel_rows, march, nights, open_hotel, with_server,
+  admin, arrive, book, depart, entry_between, hotel_rows, march, nights, open_hotel, with_guests,
+  with_server,
 }
 
 with scenarios
@@ -42,6 +43,20 @@ test "a name that's blank or has a NUL is refused, and any other is saved as it'
   })
 }
 
+test "a rebooking is refused for a null gives_up, a misspelled one, or a name with no width" {
+  with_guests((_, dee, a) => {
+    unchanged = nights(["101"], 1, 3).trim_suffix("}")
+    for (body, field) in [
+      (unchanged + `,"gives_up":null}`, "gives_up"),
+      (unchanged + `,"give_up":[]}`, "give_up"),
+      (entry_between("\u{200b}", ["101"], march(1, 15), march(3, 11)), "name"),
+    ] {
+      reply = dee.put("/parties/{a}", body)
+      expect reply.status() == 400 and reply.text_at("field") == field
+    }
+  })
+}
+
 test "a stay has to be within the years 1 to 9999 in UTC" {
   with_server(() => {
     (_, dee) = open_hotel()
@@ -53,6 +68,19 @@ test "a stay has to be within the years 1 to 9999 in UTC" {
 
     b = book(entry_between("B", ["105"], march(1, 15), "9999-12-31T23:00:00Z"))
     expect dee.get("/parties/{b}").text_at("departs_at") == "9999-12-31T23:00:00.000Z"
+  })
+}
+
+test "vacancies and departures can be asked about a time that's too late for a stay" {
+  with_guests((_, dee, _) => {
+    too_late = "9999-12-31T23:00:00-05:00"
+    offered = dee.get("/vacancies?size=5&arrives_at={march(3, 15)}&departs_at={too_late}")
+    expect offered.status() == 200 and offered.int_at("vacancies.size") == 1
+    expect offered.json_at("vacancies.0.rooms") == `["101","102","103","104","105"]`
+
+    due_out = dee.get("/departures?until={too_late}")
+    expect due_out.status() == 200 and due_out.int_at("departures.size") == 1
+    expect due_out.text_at("departures.0.room") == "101"
   })
 }
 

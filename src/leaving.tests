@@ -120,6 +120,26 @@ test "strangers aren't let in on both sides of a door that the last guests may h
   })
 }
 
+test "a door that guests left between empty rooms has no job, but stops others from adding one" {
+  with_guests((ana, dee, a) => {
+    b = book(nights(["102"], 1, 3))
+    expect arrive(b).status() == 204
+    expect dee.put("/parties/{b}", nights(["102", "103"], 1, 3)).status() == 204
+    expect depart(b).status() == 204
+    for room in ["102", "103"] { expect clean(ana, room).status() == 204 }
+    expect listed_jobs() == []
+
+    larger = nights(["101", "102"], 1, 3)
+    for (room, neighbor) in [("102", "103"), ("103", "102")] {
+      expect refusal(409, "not_released", () => dee.put("/parties/{a}", larger))
+        == "the door from room 102 to room 103 isn't locked on both sides"
+      expect set_side(ana, room, neighbor, :locked).status() == 204
+    }
+
+    expect dee.put("/parties/{a}", larger).status() == 204
+  })
+}
+
 test "a room that guests give up is locked off from the one that they keep, just once" {
   with_guests_in_two_rooms((ana, dee, a) => {
     moved = giving_up(["101"], nights(["102", "103"], 1, 3))

@@ -52,6 +52,22 @@ test "an urgent job in a room with no housekeeper is on everyone's own list" {
   })
 }
 
+test "an urgent job stays with a housekeeper whose token is revoked, until the room is reassigned" {
+  with_guests((ana, _, _) => {
+    (bo_id, bo) = hire("Bo", :housekeeper)
+    expect set_side(ana, "102", "101", :open).status() == 204
+    expect admin().delete("/accounts/2/token").status() == 204
+    expect bo.get("/jobs").json_at("jobs")
+      == `[{"action":"lock","room":"102","door_to":"101","housekeeper":2,`
+        + `"purpose":{"kind":"urgent"}}]`
+    expect jobs_at(bo, "/jobs/mine") == [] and ana.get("/jobs/mine").status() == 401
+
+    expect add_room("102", bo_id).status() == 204
+    expect door_jobs() == ["urgent lock 102>101"]
+    expect jobs_at(bo, "/jobs/mine") == jobs_at(bo, "/jobs")
+  })
+}
+
 test "a suite says what holds it up, and is released only for as long as nothing does" {
   with_server(() => {
     (_, ana) = hire("ana", :housekeeper)
