@@ -1,4 +1,4 @@
-// The front desk finds free rooms, enters parties in them, and checks those parties in and out.
+// The front desk enters parties, and checks them in and out.
 import error
 import format
 import json { Json }
@@ -9,20 +9,19 @@ import server/http { Created }
 import server/owned
 import server/row
 import server/verbs { Verbs }
-import ./access { Claimant, Desk, Login, Stay }
+import ./access { Desk, Login }
 import ./accounts { Added, Name }
-import ./door_claims { Claim }
+import ./claim_guard { keeping_claims }
 import ./period { Period }
+import ./refusals
 import ./rooms { RoomNumber }
-import ./snapshot
+import ./snapshot { find_stay }
 import ./suite { Suite }
-import ./vacancies { Offer }
 
 pub fn add_routes(edit router: http.Router<Login>) {
   router.read("GET /parties", list_parties)
   router.query("GET /parties/:id", show_party)
-  router.query("GET /vacancies", list_vacancies)
-  router.with_errors(send_sentence, group => {
+  router.with_errors(refusals.send_sentence, group => {
     group.change("POST /parties", add_party)
     group.change("PUT /parties/:id", rebook)
     group.change("DELETE /parties/:id", cancel)
@@ -53,33 +52,6 @@ fn list_parties(desk: Desk, paging: owned.Wanted<100>) -> Page<Party> {
 
 fn show_party(desk: Desk, edit tx: Tx, id: Int) -> Party {
   error.found(tx.find<Party>(with_names(desk), id))
-}
-
-type RoomCount = Int where it >= 1
-data Search is http.Query { size: RoomCount, arrives_at: Moment, departs_at: Moment }
-data VacancyList is Json { vacancies: List<Offer> }
-
-spec fn Search.period(self) -> Period {
-  Period { arrives_at: @arrives_at, departs_at: @departs_at }
-}
-
-fn list_vacancies(_: Desk, edit tx: Tx, search: Search) -> VacancyList {
-  claim if succeeds {
-    last snapshot.whole returned hotel
-      and last snapshot.turns_in(_, numbers) returned turns
-      and (every room, _ in hotel.rooms { numbers.has(room) })
-      and last vacancies.free_rooms(
-        hotel: hotel,
-        turns: turns,
-        asked: search.period(),
-      ) returned free
-      and result.vacancies == vacancies.offers(hotel, free, search.size)
-  }
-
-  asked = period.between(search.arrives_at, search.departs_at)
-  hotel = snapshot.whole(edit tx)
-  free = vacancies.free_rooms(hotel, snapshot.turns_in(edit tx, Set.of(hotel.rooms.keys())), asked)
-  VacancyList { vacancies: vacancies.offers(hotel, free, search.size) }
 }
 
 const year_1 = Date { year: 1, month: 1, day: 1 }.start_of_day()
@@ -242,39 +214,6 @@ fn refuse_overlap(edit tx: Tx, party: Int?, rooms: Set<Text>, asked: Period) {
   )
 }
 
-// Makes a change to the bookings, and then fails, which undoes it, if it has cost a party a room
-// while one of its doors is claimed. Looking afterward leaves the choice of holders to one query.
-fn keeping_claims<T>(desk: Desk, edit tx: Tx, change: fn(edit Tx) -> T fails error.Error) -> T {
-  claims = tx.all<Claim>("select * from {access.claims()} order by room, neighbor")
-  if claims.is_empty() { return change(edit tx) }
-
-  claimed_rooms = Set.of(claims.map(claimed => claimed.room))
-  before = snapshot.around_suites(edit tx, claimed_rooms)
-  outcome = change(edit tx)
-  after = snapshot.around_suites(edit tx, claimed_rooms)
-  broken = door_claims.first_broken(claims, before, after) else return outcome
-  claimant = row.required(tx.find<Claimant>(access.claimants(desk), broken.claimant))
-  fail door_claimed(broken.room, claimant)
-}
-
-// The name is filled in last, since it may have braces of its own.
-fn door_claimed(room: Text, claimant: Claimant) -> error.Error {
-  error.with_sentence(
-    error.conflict(code: "door_claimed"),
-    `account {id} ({name}) has claimed a door in room {room}, so that party keeps its rooms`,
-    [("id", "{claimant.id}"), ("room", room), ("name", claimant.name)],
-  )
-}
-
-// An error's own message can't hold a room's number, so this sends its sentence if it has one.
-fn send_sentence(_: http.Request, failure: error.Error) -> http.Response {
-  (sentence, values) = failure.sentence() else fail failure
-  var message = sentence
-  for (name, value) in values { message = message.replace("\{{name}}", value) }
-  body = json.object().put("error", message).put("code", failure.client_code())
-  http.json(failure.status, body.finish())
-}
-
 // Refuses rooms that could never be released together.
 fn as_suite(edit tx: Tx, numbers: RoomNumbers) -> Set<Text> {
   claim if succeeds {
@@ -317,8 +256,6 @@ fn book(desk: Desk, edit tx: Tx, party: Int, rooms: Set<Text>) {
 fn unbook(desk: Desk, edit tx: Tx, party: Int, rooms: Set<Text>) {
   tx.execute("delete from {access.bookings(desk)} where party = {party} and room = any({rooms})")
 }
-
-pub fn find_stay(edit tx: Tx, id: Int) -> Stay { error.found(tx.find<Stay>(access.stays(), id)) }
 
 fn already_checked_in() -> error.Error {
   error.conflict("that party has checked in", code: "checked_in")

@@ -1,4 +1,5 @@
-// Reads the tables into a Hotel.
+// Reads the tables into the plain values that the rules are worked out from.
+import error
 import sql { Row }
 import server/db { Tx }
 import ./access { Stay }
@@ -24,6 +25,8 @@ pub fn around_suites(edit tx: Tx, numbers: Set<Text>) -> Hotel {
 
   around(edit tx, numbers.union(Set.of(booked)))
 }
+
+pub fn find_stay(edit tx: Tx, id: Int) -> Stay { error.found(tx.find<Stay>(access.stays(), id)) }
 
 // Returns every booking of these rooms.
 pub fn turns_in(edit tx: Tx, numbers: Set<Text>) -> List<Turn> {

@@ -8,7 +8,6 @@ import ./access { Login, Stay }
 import ./departures { Departure }
 import ./hotel { Hotel }
 import ./jobs { Job }
-import ./parties
 import ./snapshot
 import ./suite { Holdup, Suite }
 
@@ -92,13 +91,13 @@ fn list_suites(_: SignedIn<Login>, edit tx: Tx, paging: owned.Wanted<100>) -> Pa
 
 fn show_suite(_: SignedIn<Login>, edit tx: Tx, party: Int) -> Report {
   claim if succeeds {
-    last parties.find_stay(id: party) returned saved
+    last snapshot.find_stay(id: party) returned saved
       and last snapshot.around(_, asked) returned hotel
       and asked == saved.rooms
       and result.describes(saved, hotel)
   }
 
-  stay = parties.find_stay(edit tx, party)
+  stay = snapshot.find_stay(edit tx, party)
   report_on(stay, snapshot.around(edit tx, stay.rooms))
 }
 
