@@ -10,24 +10,26 @@ import server/db { Db }
 import server/http
 import ./access { Login, Role }
 import ./accounts
+import ./bookings
 import ./claim_guard
 import ./database
 import ./rooms
 import ./doors
+import ./guests
 import ./parties
 import ./turnover
 import ./vacancy_search
 
 // So a new route can't get around the claims on these handlers by calling their helpers.
-claim never uses parties.move_in except [parties.check_in]
-claim never uses parties.book except [parties.add_party, parties.rebook]
-claim never uses parties.unbook except [parties.rebook]
-claim never uses parties.remove_party except [parties.cancel, parties.check_out]
+claim never uses guests.move_in except [guests.check_in]
+claim never uses bookings.book except [parties.add_party, parties.rebook]
+claim never uses bookings.unbook except [parties.rebook]
+claim never uses bookings.remove_party except [parties.cancel, guests.check_out]
 
 // No route changes a party or its rooms without regard to claimed doors. Checking in needs none,
 // since that party already holds all its rooms.
 claim before access.bookings inside claim_guard.keeping_claims { true }
-claim before access.parties_to_change inside claim_guard.keeping_claims, parties.move_in { true }
+claim before access.parties_to_change inside claim_guard.keeping_claims, guests.move_in { true }
 
 // Nothing is written until the caller's token has been confirmed in the same transaction. These are
 // all the calls that the program writes with.
@@ -42,6 +44,7 @@ fn add_routes(edit router: http.Router<Login>) {
   doors.add_routes(edit router)
   vacancy_search.add_routes(edit router)
   parties.add_routes(edit router)
+  guests.add_routes(edit router)
   turnover.add_routes(edit router)
   router.health("/healthz", () => true)
 }

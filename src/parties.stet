@@ -1,4 +1,4 @@
-// The front desk enters parties, and checks them in and out.
+// The front desk enters, rebooks and cancels parties.
 import error
 import format
 import json { Json }
@@ -11,9 +11,10 @@ import server/row
 import server/verbs { Verbs }
 import ./access { Desk, Login }
 import ./accounts { Added, Name }
+import ./bookings { RoomNumbers, as_suite, book, refuse_overlap, remove_party, unbook }
 import ./claim_guard { keeping_claims }
 import ./period { Period }
-import ./refusals
+import ./refusals { already_checked_in }
 import ./rooms { RoomNumber }
 import ./snapshot { find_stay }
 import ./suite { Suite }
@@ -25,8 +26,6 @@ pub fn add_routes(edit router: http.Router<Login>) {
     group.change("POST /parties", add_party)
     group.change("PUT /parties/:id", rebook)
     group.change("DELETE /parties/:id", cancel)
-    group.change("POST /parties/:id/check-in", check_in)
-    group.change("POST /parties/:id/check-out", check_out)
   })
 }
 
@@ -60,7 +59,6 @@ const year_10000 = Date { year: 9999, month: 12, day: 31 }.start_of_day() + 24h
 // A time zone's offset can take a time out of the year that it's written in.
 type StayTime = Moment where year_1 <= it < year_10000, "must be in the years 1 to 9999 in UTC"
 
-type RoomNumbers = List<RoomNumber> where it.size > 0, "can't be empty"
 data Entry is Json { name: Name, arrives_at: StayTime, departs_at: StayTime, rooms: RoomNumbers }
 
 spec fn Entry.period(self, is_checked_in: Bool) -> Period {
@@ -202,126 +200,11 @@ fn refuse_unready(edit tx: Tx, wanted: Suite, added: Set<Text>) {
   }
 }
 
-fn refuse_overlap(edit tx: Tx, party: Int?, rooms: Set<Text>, asked: Period) {
-  claim if succeeds { snapshot.turns_in(numbers: rooms) returned _ }
-  claim if last snapshot.turns_in returned turns { succeeds == asked.is_clear_of(party, turns) }
-
-  turn = asked.first_in_the_way(party, snapshot.turns_in(edit tx, rooms)) else return
-  fail error.with_sentence(
-    error.conflict(code: "room_booked"),
-    `room {room} is booked by party {party} for some of that time`,
-    [("room", turn.room), ("party", "{turn.holder.party}")],
-  )
-}
-
-// Refuses rooms that could never be released together.
-fn as_suite(edit tx: Tx, numbers: RoomNumbers) -> Set<Text> {
-  claim if succeeds {
-    every number in numbers { result.has(number) }
-  }
-
-  claim if succeeds {
-    every room in result {
-      any number in numbers { number == room }
-    }
-  }
-
-  claim if succeeds {
-    last snapshot.around(_, asked) returned loaded
-      and asked == result
-      and suite.can_be_joined(loaded, result)
-  }
-
-  var rooms = Set<Text>()
-  for number in numbers {
-    error.check(rooms.add(number), "a room is listed twice", code: "repeated_room")
-  }
-
-  hotel = snapshot.around(edit tx, rooms)
-  error.check(
-    rooms.all(room => hotel.rooms.has(room)),
-    "there's no such room",
-    code: "unknown_room",
-  )
-  error.check(suite.can_be_joined(hotel, rooms), "those rooms don't connect", code: "not_connected")
-  rooms
-}
-
-data Booking is Row { party: Int, room: Text }
-
-fn book(desk: Desk, edit tx: Tx, party: Int, rooms: Set<Text>) {
-  _ = tx.insert_all(access.bookings(desk), rooms.map(room => Booking { party, room }))
-}
-
-fn unbook(desk: Desk, edit tx: Tx, party: Int, rooms: Set<Text>) {
-  tx.execute("delete from {access.bookings(desk)} where party = {party} and room = any({rooms})")
-}
-
-fn already_checked_in() -> error.Error {
-  error.conflict("that party has checked in", code: "checked_in")
-}
-
 fn cancel(desk: Desk, edit tx: Tx, id: Int) {
   claim before remove_party(_, _, party) {
     last find_stay(id: party) returned saved and not saved.is_checked_in
   }
 
   if find_stay(edit tx, id).is_checked_in { fail already_checked_in() }
-  remove_party(desk, edit tx, id)
-}
-
-fn remove_party(desk: Desk, edit tx: Tx, id: Int) {
-  keeping_claims(desk, edit tx, same => {
-    same.must_change("delete from {access.parties_to_change(desk)} where id = {id}")
-  })
-}
-
-fn check_in(desk: Desk, edit tx: Tx, id: Int) {
-  // The suite is the party's saved rooms, and it's ready in the hotel that was loaded for them.
-  claim before move_in(_, _, entered) {
-    entered.party == id
-      and (last find_stay(id: id) returned stay
-        and not stay.is_checked_in
-        and entered.rooms == stay.rooms)
-      and (last snapshot.around(_, asked) returned hotel
-        and asked == entered.rooms
-        and entered.is_ready(hotel))
-  }
-
-  // A party whose suite is ready isn't turned away.
-  claim after find_stay returned stay {
-    if not stay.is_checked_in { snapshot.around(numbers: stay.rooms) called }
-  }
-
-  claim after snapshot.around(_, rooms) returned hotel {
-    if (Suite { party: id, rooms }).is_ready(hotel) { move_in called }
-  }
-
-  stay = find_stay(edit tx, id)
-  if stay.is_checked_in { fail already_checked_in() }
-  booked = Suite { party: id, rooms: stay.rooms }
-  if not booked.holdups(snapshot.around(edit tx, booked.rooms)).is_empty() {
-    fail error.conflict("the suite isn't released, and /suites/{id} says why", code: "not_released")
-  }
-
-  move_in(desk, edit tx, booked)
-}
-
-fn move_in(desk: Desk, edit tx: Tx, entered: Suite) {
-  tx.must_change(
-    "update {access.parties_to_change(desk)} set is_checked_in = true where id = {entered.party}"
-  )
-  access.mark_dirty(desk, edit tx, entered.rooms)
-}
-
-// The rooms are marked dirty again, since they may have been cleaned during the stay.
-fn check_out(desk: Desk, edit tx: Tx, id: Int) {
-  stay = find_stay(edit tx, id)
-  if not stay.is_checked_in {
-    fail error.conflict("that party hasn't checked in", code: "not_checked_in")
-  }
-
-  access.mark_dirty(desk, edit tx, stay.rooms)
-  access.mark_doors_open(desk, edit tx, had: stay.rooms, left: stay.rooms)
   remove_party(desk, edit tx, id)
 }

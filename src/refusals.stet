@@ -1,4 +1,4 @@
-// Sends the desk's refusals, whose messages name rooms and people.
+// What the desk's routes share when they refuse a request.
 import error
 import json
 import server/http
@@ -10,4 +10,8 @@ pub fn send_sentence(_: http.Request, failure: error.Error) -> http.Response {
   for (name, value) in values { message = message.replace("\{{name}}", value) }
   body = json.object().put("error", message).put("code", failure.client_code())
   http.json(failure.status, body.finish())
+}
+
+pub fn already_checked_in() -> error.Error {
+  error.conflict("that party has checked in", code: "checked_in")
 }
