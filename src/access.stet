@@ -133,9 +133,13 @@ pub fn sides() -> sql.Rows<Sides> { Sides.rows().read_only() }
 pub fn sides_to_set_up(_: Manager) -> sql.Writable<Sides, sql.Everyone> { Sides.rows() }
 pub fn sides_to_report(_: Housekeeping) -> sql.Writable<Sides, sql.Everyone> { Sides.rows() }
 
-// Nobody knows how guests left the doors between their rooms, so each that leads from a room that
-// they've left is taken to be open. This is the only change that the desk may make to a door.
-pub fn mark_doors_open(_: Desk, edit tx: Tx, had: Set<Text>, left: Set<Text>) {
+// Records what follows when guests who `had` some rooms go to having others, or none. Each room
+// that they take or leave is dirty, even if it was cleaned during the stay. Nobody knows how they
+// left the doors between their rooms, so each that leads from a room that they've left is taken to
+// be open. This is the only change that the desk may make to a door.
+pub fn mark_move(desk: Desk, edit tx: Tx, had: Set<Text>, have: Set<Text>) {
+  (taken, left) = (have.difference(had), had.difference(have))
+  mark_dirty(desk, edit tx, taken.union(left))
   tx.execute("""
     update {Sides.rows()} set position = 'open'
     where room = any({had}) and neighbor = any({had})

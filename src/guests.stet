@@ -54,14 +54,12 @@ fn move_in(desk: Desk, edit tx: Tx, entered: Suite) {
   access.mark_dirty(desk, edit tx, entered.rooms)
 }
 
-// The rooms are marked dirty again, since they may have been cleaned during the stay.
 fn check_out(desk: Desk, edit tx: Tx, id: Int) {
   stay = find_stay(edit tx, id)
   if not stay.is_checked_in {
     fail error.conflict("that party hasn't checked in", code: "not_checked_in")
   }
 
-  access.mark_dirty(desk, edit tx, stay.rooms)
-  access.mark_doors_open(desk, edit tx, had: stay.rooms, left: stay.rooms)
+  access.mark_move(desk, edit tx, had: stay.rooms, have: Set())
   bookings.remove_party(desk, edit tx, id)
 }

@@ -156,8 +156,7 @@ fn rebook(desk: Desk, edit tx: Tx, id: Int, rebooking: Rebooking) {
   refuse_overlap(edit tx, id, rooms, Period { ..asked, is_checked_in: stay.is_checked_in })
   if stay.is_checked_in {
     if not added.is_empty() { refuse_unready(edit tx, Suite { party: id, rooms }, added) }
-    access.mark_dirty(desk, edit tx, added.union(given_up))
-    access.mark_doors_open(desk, edit tx, had: stay.rooms, left: given_up)
+    access.mark_move(desk, edit tx, had: stay.rooms, have: rooms)
   }
 
   keeping_claims(desk, edit tx, same => {
