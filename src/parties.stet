@@ -143,6 +143,8 @@ fn rebook(desk: Desk, edit tx: Tx, id: Int, rebooking: Rebooking) {
       and book(party: id, rooms: checked.difference(saved.rooms)) returned _
   }
 
+  // The order of these lines is the order of refusals that NOTES.md promises. After any 400 or 404
+  // come `checked_in`, `room_in_use`, `room_booked`, `not_released` and `door_claimed`.
   entry = rebooking.entry.value
   asked = period.between(entry.arrives_at, entry.departs_at)
   stay = find_stay(edit tx, id)
@@ -151,12 +153,11 @@ fn rebook(desk: Desk, edit tx: Tx, id: Int, rebooking: Rebooking) {
   if stay.is_checked_in {
     if not stay.rooms.has_any(rooms) { fail already_checked_in() }
     refuse_unlisted(given_up, rebooking.gives_up)
-  }
-
-  refuse_overlap(edit tx, id, rooms, Period { ..asked, is_checked_in: stay.is_checked_in })
-  if stay.is_checked_in {
+    refuse_overlap(edit tx, id, rooms, Period { ..asked, is_checked_in: true })
     if not added.is_empty() { refuse_unready(edit tx, Suite { party: id, rooms }, added) }
     access.mark_move(desk, edit tx, had: stay.rooms, have: rooms)
+  } else {
+    refuse_overlap(edit tx, id, rooms, asked)
   }
 
   keeping_claims(desk, edit tx, same => {
