@@ -67,7 +67,11 @@ spec fn Suite.waits_for(self, hotel: Hotel, taken: TakenRoom) -> Bool {
 }
 
 pub spec fn Suite.is_way_out(self, hotel: Hotel, room: Str, neighbor: Str) -> Bool {
-  @rooms.has(room) and not @rooms.has(neighbor) and hotel.is_unlocked(room, neighbor)
+  @rooms.has(room) and @leads_out(hotel, room, neighbor)
+}
+
+spec fn Suite.leads_out(self, hotel: Hotel, room: Str, neighbor: Str) -> Bool {
+  not @rooms.has(neighbor) and hotel.is_unlocked(room, neighbor)
 }
 
 // Each of the suite's rooms is in one part, along with just those that it's joined to.
@@ -141,11 +145,20 @@ fn Suite.door_holdups(self, hotel: Hotel) -> List<Holdup> {
 
   var holdups = List<Holdup>()
   for room in @rooms {
-    outside = hotel.unlocked_neighbors(room).filter(neighbor => not @rooms.has(neighbor))
-    holdups += outside.map(leads_to => door_holdup(hotel, WayOut { room, leads_to }))
+    holdups += @ways_out_of(hotel, room).map(way => door_holdup(hotel, way))
   }
 
   holdups
+}
+
+// Returns the doors from this room to any outside the suite that aren't locked on both sides.
+fn Suite.ways_out_of(self, hotel: Hotel, room: Text) -> List<WayOut> {
+  claim every way: WayOut {
+    result.has(way) == (way.room == room and @leads_out(hotel, room, way.leads_to))
+  }
+
+  outside = hotel.unlocked_neighbors(room).filter(neighbor => not @rooms.has(neighbor))
+  outside.map(leads_to => WayOut { room, leads_to })
 }
 
 fn door_holdup(hotel: Hotel, way: WayOut) -> Holdup {
@@ -198,6 +211,9 @@ pub spec fn are_connecting(hotel: Hotel, rooms: Set<Text>) -> Bool {
 
 // ## Adding rooms after check-in
 
+// This isn't a `Holdup`, since the others can't apply. Another party's stay has already been
+// refused as an overlap, and guests join their own rooms. So the refusal has just these two to put
+// into words, and it says the same of a door whether one side is open or both.
 pub type Obstacle = dirty(DirtyRoom) | unlocked(WayOut)
 
 // Returns what keeps guests out of the lowest of these rooms that isn't ready, if there is one.
@@ -211,8 +227,7 @@ pub fn Suite.first_obstacle(self, hotel: Hotel, added: Set<Text>) -> Obstacle? {
 
     found = hotel.rooms.get(room) else panic("an added room exists")
     if not found.is_clean { return :dirty(DirtyRoom { room }) }
-    outside = hotel.unlocked_neighbors(room).filter(neighbor => not @rooms.has(neighbor))
-    if outside.first() is some(leads_to) { return :unlocked(WayOut { room, leads_to }) }
+    if @ways_out_of(hotel, room).first() is some(way) { return :unlocked(way) }
   }
 
   none
@@ -232,8 +247,6 @@ spec fn Suite.is_fit_to_add(self, hotel: Hotel, room: Text) -> Bool {
 spec fn Suite.is_stopped_by(self, hotel: Hotel, added: Set<Text>, obstacle: Obstacle) -> Bool {
   match obstacle {
     :dirty(dirty) => added.has(dirty.room) and hotel.is_dirty(dirty.room)
-    :unlocked(way) => added.has(way.room)
-      and not @rooms.has(way.leads_to)
-      and hotel.is_unlocked(way.room, way.leads_to)
+    :unlocked(way) => added.has(way.room) and @leads_out(hotel, way.room, way.leads_to)
   }
 }
