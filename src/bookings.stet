@@ -52,7 +52,7 @@ pub fn refuse_overlap(edit tx: Tx, party: Int?, rooms: Set<Text>, asked: Period)
   fail error.with_sentence(
     error.conflict(code: "room_booked"),
     `room {room} is booked by party {party} for some of that time`,
-    [("room", turn.room), ("party", "{turn.holder.party}")],
+    [("room", turn.room), ("party", "{turn.booker.party}")],
   )
 }
 

@@ -107,7 +107,7 @@ fn claim_side(caller: Housekeeping, edit tx: Tx, room: RoomNumber, neighbor: Roo
     """)
 }
 
-data Report is Json { position: Position }
+data SideReport is Json { position: Position }
 
 // This says what has already happened, so it's saved even if it joins two parties. The jobs to lock
 // the door again depend on that.
@@ -116,7 +116,7 @@ fn report_side(
   edit tx: Tx,
   room: RoomNumber,
   neighbor: RoomNumber,
-  report: Report,
+  report: SideReport,
 ) {
   tx.must_change("""
     update {access.sides_to_report(reporter)} set position = {report.position}

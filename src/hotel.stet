@@ -7,16 +7,16 @@ pub type Position = open | locked
 pub Position is Json
 pub Position is Row
 
-// The party that's in a room, or else the next that's due in it.
-pub data Holder is Row { party: Int, arrives_at: Moment, departs_at: Moment?, is_checked_in: Bool }
+// Any party that has booked a room, with the times of its stay.
+pub data Booker is Row { party: Int, arrives_at: Moment, departs_at: Moment?, is_checked_in: Bool }
 
 // A party's place in the line for one of its rooms.
-pub data Turn is Row { room: Text, holder: Holder }
+pub data Turn is Row { room: Text, booker: Booker }
 
 pub data Room {
   is_clean: Bool = false,
   housekeeper: Int? = none,
-  holder: Holder? = none,
+  holder: Booker? = none,  // The party that's in the room, or else the first that's due in it.
   doors: Map<Text, Position> = Map(),  // This room's side of each door, by the room behind it.
 }
 
@@ -57,7 +57,7 @@ pub fn Hotel.unlocked_neighbors(self, room: Str) -> List<Text> {
   found.doors.keys().filter(neighbor => @is_unlocked(room, neighbor))
 }
 
-pub fn Hotel.holder(self, room: Str) -> Holder? { (try @rooms.get(room)).holder }
+pub fn Hotel.holder(self, room: Str) -> Booker? { (try @rooms.get(room)).holder }
 
 // Returns the id of the party that holds the room.
 pub fn Hotel.party(self, room: Str) -> Int? { @holder(room)?.party }

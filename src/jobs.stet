@@ -1,7 +1,7 @@
 // Which rooms to clean and which doors to lock or open, and in what order. Jobs aren't stored.
 // They're worked out from the hotel as it is, so a report or a rebooking can't leave one behind.
 import json { Json }
-import ./hotel { Holder, Hotel, Room }
+import ./hotel { Booker, Hotel, Room }
 import ./spaces
 import ./suite { Suite }
 
@@ -98,11 +98,11 @@ fn Job.rank(self) -> (Int, Moment, Int, Int) {
   }
 }
 
-fn arrival_of(holder: Holder) -> Purpose {
+fn arrival_of(holder: Booker) -> Purpose {
   :arrival(Arrival { party: holder.party, arrives_at: holder.arrives_at })
 }
 
-spec fn Purpose.names(self, holder: Holder?) -> Bool {
+spec fn Purpose.names(self, holder: Booker?) -> Bool {
   self is :arrival(arrival)
     and holder?.party == arrival.party
     and holder?.arrives_at == arrival.arrives_at
@@ -222,7 +222,7 @@ spec fn needs_opening(hotel: Hotel, room: Text, neighbor: Text, purpose: Purpose
   hotel.side(room, neighbor) == :locked
     and hotel.party(neighbor) == party
     and not hotel.is_occupied(room)
-    and is_shut_off(hotel, party)
+    and has_no_open_door_out(hotel, party)
     and not spaces.are_joined(hotel, room, neighbor)
     and purpose.names(hotel.holder(room))
 }
@@ -273,7 +273,7 @@ fn opening_jobs(hotel: Hotel) -> List<Job> {
 
 // Returns the parties that have an open door to a room that isn't theirs.
 fn exposed_parties(hotel: Hotel) -> Set<Int> {
-  claim every party: Int { result.has(party) == not is_shut_off(hotel, party) }
+  claim every party: Int { result.has(party) == not has_no_open_door_out(hotel, party) }
 
   Set.of(hotel.rooms.keys().filter_map(room => {
     party = try hotel.party(room)
@@ -282,7 +282,8 @@ fn exposed_parties(hotel: Hotel) -> Set<Int> {
   }))
 }
 
-spec fn is_shut_off(hotel: Hotel, party: Int) -> Bool {
+// One locked side is enough for this, where a release needs both (`Suite.is_locked_off`).
+spec fn has_no_open_door_out(hotel: Hotel, party: Int) -> Bool {
   every room: Text {
     every neighbor: Text {
       if hotel.party(room) == party and hotel.is_passable(room, neighbor) {
@@ -296,7 +297,7 @@ spec fn Job.is_safe(self, hotel: Hotel) -> Bool {
   if @action == :open and @door_to is some(neighbor) {
     hotel.party(@room) is some(party)
       and hotel.party(neighbor) == party
-      and is_shut_off(hotel, party)
+      and has_no_open_door_out(hotel, party)
   } else {
     true
   }

@@ -1,6 +1,6 @@
 // The time that a stay takes up, and which other stays are in its way.
 import error
-import ./hotel { Holder, Turn }
+import ./hotel { Booker, Turn }
 
 // A party that was saved before stays had an end has no departure.
 pub data Period { arrives_at: Moment, departs_at: Moment?, is_checked_in: Bool = false }
@@ -16,8 +16,8 @@ pub fn between(arrives_at: Moment, departs_at: Moment) -> Period {
   error.check_field("departs_at", asked, "must be later than arrives_at")
 }
 
-pub fn of(holder: Holder) -> Period {
-  Holder { arrives_at, departs_at, is_checked_in, .. } = holder
+pub fn of(booker: Booker) -> Period {
+  Booker { arrives_at, departs_at, is_checked_in, .. } = booker
   Period { arrives_at, departs_at, is_checked_in }
 }
 
@@ -55,8 +55,8 @@ pub fn Period.first_in_the_way(self, party: Int?, turns: [Turn]) -> Turn? {
     }
   }
 
-  turns.filter(turn => turn.holder.party != party and @overlaps(of(turn.holder))).min_by(turn => {
-    (turn.room[..], not turn.holder.is_checked_in, turn.holder.arrives_at, turn.holder.party)
+  turns.filter(turn => turn.booker.party != party and @overlaps(of(turn.booker))).min_by(turn => {
+    (turn.room[..], not turn.booker.is_checked_in, turn.booker.arrives_at, turn.booker.party)
   })
 }
 
@@ -65,12 +65,12 @@ pub spec fn Period.is_clear_of(self, party: Int?, turns: [Turn]) -> Bool {
 }
 
 spec fn Period.is_blocked_by(self, party: Int?, turn: Turn) -> Bool {
-  turn.holder.party != party and @overlaps(of(turn.holder))
+  turn.booker.party != party and @overlaps(of(turn.booker))
 }
 
 spec fn comes_before(turn: Turn, other: Turn) -> Bool {
   if turn.room != other.room { return turn.room < other.room }
-  (one, two) = (turn.holder, other.holder)
+  (one, two) = (turn.booker, other.booker)
   if one.is_checked_in != two.is_checked_in { return one.is_checked_in }
   one.arrives_at < two.arrives_at or (one.arrives_at == two.arrives_at and one.party < two.party)
 }
@@ -90,6 +90,6 @@ pub proof fn checking_in_makes_no_overlap(first: Period, later: Period) {
 pub proof fn no_room_is_added_with_guests_in_it(asked: Period, party: Int, turns: [Turn]) {
   require asked.is_checked_in, asked.is_clear_of(party, turns)
   claim every turn in turns {
-    if turn.holder.is_checked_in { turn.holder.party == party }
+    if turn.booker.is_checked_in { turn.booker.party == party }
   }
 }

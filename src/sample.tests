@@ -1,5 +1,5 @@
 // Small hotels for tests, and a slow model of which rooms are joined.
-import ./hotel { Holder, Hotel, Position, Room }
+import ./hotel { Booker, Hotel, Position, Room }
 
 pub fn connect(edit hotel: Hotel, room: Str, neighbor: Str, near: Position, far: Position) {
   hotel.rooms.get_or_insert(room, Room {}).doors[neighbor] = near
@@ -28,7 +28,7 @@ pub fn hold(
   is_checked_in: Bool = false,
 ) {
   arrives_at = Moment.epoch() + 1h * hour
-  holder = Holder { party, arrives_at, departs_at: arrives_at + 24h, is_checked_in }
+  holder = Booker { party, arrives_at, departs_at: arrives_at + 24h, is_checked_in }
   for room in rooms { hotel.rooms.get_or_insert(room, Room {}).holder = holder }
 }
 

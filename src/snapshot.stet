@@ -42,14 +42,14 @@ pub fn next_in_line(edit tx: Tx) -> Map<Text, Frozen<Next>> {
     order by room, arrives_at, party
     """)
 
-  ids = Set.of(turns.map(turn => turn.holder.party))
+  ids = Set.of(turns.map(turn => turn.booker.party))
   stays = tx.all<Stay>("select * from {access.stays()} stay where id = any({ids})")
   by_id = Map.of(stays, stay => {
     next = Next { party: stay.id, arrives_at: stay.arrives_at, rooms: stay.rooms.keys() }
     (stay.id, Frozen.of(next))
   })
 
-  Map.of(turns, turn => (turn.room, by_id.get(turn.holder.party) else panic("it was loaded")))
+  Map.of(turns, turn => (turn.room, by_id.get(turn.booker.party) else panic("it was loaded")))
 }
 
 pub data SideRow is Row { room: Text, neighbor: Text, position: Position }
@@ -79,7 +79,7 @@ fn load(edit tx: Tx, wanted: sql.Rows<access.Rooms>) -> Hotel {
 
   for turn in first_turns {
     edit room = hotel.rooms.get(turn.room) else panic("a booking's room was loaded")
-    room.holder = turn.holder
+    room.holder = turn.booker
   }
 
   hotel

@@ -34,7 +34,7 @@ pub fn Suite.holdups(self, hotel: Hotel) -> List<Holdup> {
 
 // The rule for releasing a suite.
 pub spec fn Suite.is_ready(self, hotel: Hotel) -> Bool {
-  @is_own_and_clean(hotel) and @is_shut_off(hotel) and @is_one_space(hotel)
+  @is_own_and_clean(hotel) and @is_locked_off(hotel) and @is_one_space(hotel)
 }
 
 // Each holdup is true of the room, the door or the party that it names, and none is left out.
@@ -130,7 +130,8 @@ fn Suite.room_holdups(self, hotel: Hotel) -> List<Holdup> {
   holdups
 }
 
-pub spec fn Suite.is_shut_off(self, hotel: Hotel) -> Bool {
+// Each door out of the suite is locked on both sides.
+pub spec fn Suite.is_locked_off(self, hotel: Hotel) -> Bool {
   every room in @rooms {
     every neighbor: Text {
       if hotel.is_unlocked(room, neighbor) { @rooms.has(neighbor) }
@@ -139,7 +140,7 @@ pub spec fn Suite.is_shut_off(self, hotel: Hotel) -> Bool {
 }
 
 fn Suite.door_holdups(self, hotel: Hotel) -> List<Holdup> {
-  claim result.is_empty() == @is_shut_off(hotel)
+  claim result.is_empty() == @is_locked_off(hotel)
   claim every holdup in result { @is_held_up_by(hotel, holdup) }
   claim every room in @rooms { @names_ways_out_of(hotel, room, result) }
 

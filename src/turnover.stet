@@ -39,7 +39,7 @@ fn list_own_jobs(caller: SignedIn<Login>, edit tx: Tx) -> JobList {
 
 type Status = held_up | released | checked_in
 
-data Report is Json {
+data SuiteSummary is Json {
   party: Int,
   arrives_at: Moment,
   departs_at: Moment?,
@@ -48,7 +48,7 @@ data Report is Json {
   holdups: List<Holdup>,
 }
 
-spec fn Report.describes(self, stay: Stay, hotel: Hotel) -> Bool {
+spec fn SuiteSummary.describes(self, stay: Stay, hotel: Hotel) -> Bool {
   booked = Suite { party: stay.id, rooms: stay.rooms }
   has_its_times = @arrives_at == stay.arrives_at and @departs_at == stay.departs_at
   @party == stay.id and @rooms == stay.rooms and has_its_times and match @status {
@@ -61,20 +61,20 @@ spec fn Report.describes(self, stay: Stay, hotel: Hotel) -> Bool {
   }
 }
 
-fn report_on(stay: Stay, hotel: Hotel) -> Report {
+fn summary_of(stay: Stay, hotel: Hotel) -> SuiteSummary {
   claim result.describes(stay, hotel)
 
   Stay { id: party, arrives_at, departs_at, rooms, is_checked_in } = stay
   if is_checked_in {
-    return Report { party, arrives_at, departs_at, rooms, status: :checked_in, holdups: [] }
+    return SuiteSummary { party, arrives_at, departs_at, rooms, status: :checked_in, holdups: [] }
   }
 
   holdups = Suite { party, rooms }.holdups(hotel)
   status: Status = if holdups.is_empty() { :released } else { :held_up }
-  Report { party, arrives_at, departs_at, rooms, status, holdups }
+  SuiteSummary { party, arrives_at, departs_at, rooms, status, holdups }
 }
 
-fn list_suites(_: SignedIn<Login>, edit tx: Tx, paging: owned.Wanted<100>) -> Page<Report> {
+fn list_suites(_: SignedIn<Login>, edit tx: Tx, paging: owned.Wanted<100>) -> Page<SuiteSummary> {
   claim if succeeds {
     last Tx.page<Stay> returned stays
       and last snapshot.around(_, asked) returned loaded
@@ -86,10 +86,10 @@ fn list_suites(_: SignedIn<Login>, edit tx: Tx, paging: owned.Wanted<100>) -> Pa
 
   page = tx.page<Stay>(access.stays(), "arrives_at, id", paging.page())
   hotel = snapshot.around(edit tx, Set.of(page.items.flat_map(stay => stay.rooms.keys())))
-  Page { items: page.items.map(stay => report_on(stay, hotel)), next: page.next }
+  Page { items: page.items.map(stay => summary_of(stay, hotel)), next: page.next }
 }
 
-fn show_suite(_: SignedIn<Login>, edit tx: Tx, party: Int) -> Report {
+fn show_suite(_: SignedIn<Login>, edit tx: Tx, party: Int) -> SuiteSummary {
   claim if succeeds {
     last snapshot.find_stay(id: party) returned saved
       and last snapshot.around(_, asked) returned hotel
@@ -98,7 +98,7 @@ fn show_suite(_: SignedIn<Login>, edit tx: Tx, party: Int) -> Report {
   }
 
   stay = snapshot.find_stay(edit tx, party)
-  report_on(stay, snapshot.around(edit tx, stay.rooms))
+  summary_of(stay, snapshot.around(edit tx, stay.rooms))
 }
 
 data Horizon is http.Query { until: Moment }

@@ -15,11 +15,11 @@ pub fn free_rooms(hotel: Hotel, turns: [Turn], asked: Period) -> Set<Text> {
   claim every room: Text {
     result.has(room)
       == (hotel.rooms.has(room) and every turn in turns {
-        if turn.room == room { not asked.overlaps(period.of(turn.holder)) }
+        if turn.room == room { not asked.overlaps(period.of(turn.booker)) }
       })
   }
 
-  in_the_way = turns.filter(turn => asked.overlaps(period.of(turn.holder)))
+  in_the_way = turns.filter(turn => asked.overlaps(period.of(turn.booker)))
   Set.of(hotel.rooms.keys()).difference(Set.of(in_the_way.map(turn => turn.room)))
 }
 

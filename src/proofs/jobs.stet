@@ -31,7 +31,8 @@ spec fn can_walk(hotel: Hotel, walk: [Text]) -> Bool {
 proof fn new_walks_stay_in_one_suite(before: Hotel, jobs: [Job], after: Hotel, walk: [Text]) {
   require every job in jobs { job.is_safe(before) }
   require opens_only_as_told(before, jobs, after), walk.size > 0, can_walk(after, walk)
-  claim if before.party(walk[walk.size - 1]) is some(party) and is_shut_off(before, party) {
+  claim if before.party(walk[walk.size - 1]) is some(party)
+      and has_no_open_door_out(before, party) {
     before.party(walk[0]) == party
   } else {
     can_walk(before, walk)
@@ -140,8 +141,8 @@ pub proof fn two_lists_release_a_suite(booked: Suite, first: Hotel, second: Hote
   require are_done(first, plan(first), second), are_done(second, plan(second), last)
   claim booked.is_ready(last)
 
-  one_list_cleans_and_shuts_off(booked, first, plan(first), second)
-  one_list_cleans_and_shuts_off(booked, second, plan(second), last)
+  one_list_cleans_and_locks_off(booked, first, plan(first), second)
+  one_list_cleans_and_locks_off(booked, second, plan(second), last)
   jobs_keep_the_doors(booked, first, plan(first), second)
   next_list_joins(booked, second, plan(second), last)
 }
@@ -215,11 +216,11 @@ proof fn when_to_open(hotel: Hotel, jobs: [Job], room: Text, neighbor: Text) {
   }
 }
 
-proof fn one_list_cleans_and_shuts_off(booked: Suite, before: Hotel, jobs: [Job], after: Hotel) {
+proof fn one_list_cleans_and_locks_off(booked: Suite, before: Hotel, jobs: [Job], after: Hotel) {
   require has_its_turn(before, booked), are_all_due(before, jobs), are_done(before, jobs, after)
   claim has_its_turn(after, booked)
   claim booked.is_own_and_clean(after)
-  claim booked.is_shut_off(after)
+  claim booked.is_locked_off(after)
 
   prove every room in booked.rooms { not after.is_dirty(room) } by {
     when_to_clean(before, jobs, room)
@@ -247,12 +248,12 @@ proof fn jobs_keep_the_doors(booked: Suite, before: Hotel, jobs: [Job], after: H
 }
 
 proof fn next_list_joins(booked: Suite, before: Hotel, jobs: [Job], after: Hotel) {
-  require has_its_turn(before, booked), booked.is_shut_off(before)
+  require has_its_turn(before, booked), booked.is_locked_off(before)
   require before.has_two_sided_doors(booked.rooms), suite.are_connecting(before, booked.rooms)
   require are_all_due(before, jobs), are_done(before, jobs, after)
   claim booked.is_one_space(after)
 
-  prove is_shut_off(before, booked.party)
+  prove has_no_open_door_out(before, booked.party)
   prove every room: Text, neighbor: Text { is_seen_to(booked, before, after, room, neighbor) } by {
     when_to_lock(before, jobs, room, neighbor)
     when_to_open(before, jobs, room, neighbor)
@@ -278,7 +279,7 @@ spec fn is_seen_to(booked: Suite, before: Hotel, after: Hotel, room: Text, neigh
 }
 
 proof fn no_door_splits(booked: Suite, before: Hotel, after: Hotel, area: List<Text>) {
-  require booked.is_shut_off(before), before.has_two_sided_doors(booked.rooms)
+  require booked.is_locked_off(before), before.has_two_sided_doors(booked.rooms)
   require every room: Text, neighbor: Text { is_seen_to(booked, before, after, room, neighbor) }
   require spaces.is_sealed(after, area, (from, to) => booked.is_way_within(after, from, to))
   claim spaces.is_sealed(
