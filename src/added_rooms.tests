@@ -1,19 +1,15 @@
 // Guests who have checked in take the room next door.
 import json
 import keys { KeyChecks }
-import server/scenarios { Reply, TestClient }
+import server/scenarios
 import ./model { Departure, Offer }
 import ./scene {
-  admin, arrive, book, claim_side, clean, depart, door_jobs, giving_up, jobs_at, march, nights,
-  refusal, set_side, with_guests,
+  admin, arrive, book, claim_side, clean, depart, dirty, door_jobs, expect_booked, giving_up,
+  jobs_at, march, nights, refusal, set_side, with_guests,
 }
 
 with scenarios
 with Keys, KeyChecks = scene.fake_keys()
-
-fn rebook(desk: TestClient, party: Int, rooms: [Str], until: Int = 3) -> Reply {
-  desk.put("/parties/{party}", nights(rooms, 1, until))
-}
 
 fn dirty_rooms() -> List<Text> {
   rooms = json.parse(admin().get("/rooms").body)
@@ -29,7 +25,7 @@ fn all_jobs() -> List<Text> {
 
 test "guests take the room next door, open the door themselves, and leave both to be cleaned" {
   with_guests((ana, dee, a) => {
-    expect rebook(dee, a, ["101", "102"]).status() == 204
+    expect dee.put("/parties/{a}", nights(["101", "102"], 1, 3)).status() == 204
     suite = ana.get("/suites/{a}")
     expect suite.text_at("status") == "checked_in" and suite.json_at("rooms") == `["101","102"]`
     expect dirty_rooms() == ["101", "102"] and all_jobs() == []
@@ -46,21 +42,20 @@ test "guests take the room next door, open the door themselves, and leave both t
 
 test "guests' rooms have to connect, and to include one that they have" {
   with_guests((_, dee, a) => {
-    _ = refusal(400, "not_connected", () => rebook(dee, a, ["101", "103"]))
-    _ = refusal(409, "checked_in", () => rebook(dee, a, ["102"]))
-    _ = refusal(409, "checked_in", () => rebook(dee, a, ["201", "202"]))
-    expect rebook(dee, a, ["101", "102", "103"]).status() == 204
+    _ = refusal(400, "not_connected", () => dee.put("/parties/{a}", nights(["101", "103"], 1, 3)))
+    _ = refusal(409, "checked_in", () => dee.put("/parties/{a}", nights(["102"], 1, 3)))
+    _ = refusal(409, "checked_in", () => dee.put("/parties/{a}", nights(["201", "202"], 1, 3)))
+    expect dee.put("/parties/{a}", nights(["101", "102", "103"], 1, 3)).status() == 204
   })
 }
 
 test "a party that has booked an added room for later keeps its booking, and waits" {
   with_guests((ana, dee, a) => {
     b = book(nights(["102"], 2, 4))
-    expect refusal(409, "room_booked", () => rebook(dee, a, ["101", "102"]))
-      == "room 102 is booked by party {b} for some of that time"
+    expect_booked("102", b, () => dee.put("/parties/{a}", nights(["101", "102"], 1, 3)))
 
     expect dee.put("/parties/{b}", nights(["102"], 3, 4)).status() == 204
-    expect rebook(dee, a, ["101", "102"]).status() == 204
+    expect dee.put("/parties/{a}", nights(["101", "102"], 1, 3)).status() == 204
     expect ana.get("/suites/{b}").json_at("holdups")
       == `[{"reason":"occupied","room":"102","party":1,"departs_at":"2027-03-03T11:00:00.000Z"},`
         + `{"reason":"dirty","room":"102"}]`
@@ -74,10 +69,10 @@ test "a party that has booked an added room for later keeps its booking, and wai
 test "an added room is booked until the new departure, and for all earlier time" {
   with_guests((_, dee, a) => {
     _ = book(nights(["102"], 4, 6))
-    _ = refusal(409, "room_booked", () => rebook(dee, a, ["101", "102"], until: 5))
+    _ = refusal(409, "room_booked", () => dee.put("/parties/{a}", nights(["101", "102"], 1, 5)))
     expect dee.get("/parties/{a}").text_at("departs_at") == march(3, 11)
     _ = refusal(409, "room_booked", () => dee.put("/parties/{a}", nights(["101", "102"], 7, 8)))
-    expect rebook(dee, a, ["101", "102"], until: 4).status() == 204
+    expect dee.put("/parties/{a}", nights(["101", "102"], 1, 4)).status() == 204
   })
 }
 
@@ -85,10 +80,10 @@ test "guests can't take a room from a party whose door is claimed" {
   with_guests((ana, dee, a) => {
     _ = book(nights(["102", "103"], 5, 7))
     expect claim_side(ana, "102", "103").status() == 204
-    _ = refusal(409, "door_claimed", () => rebook(dee, a, ["101", "102"]))
+    _ = refusal(409, "door_claimed", () => dee.put("/parties/{a}", nights(["101", "102"], 1, 3)))
 
     expect set_side(ana, "102", "103", :locked).status() == 204
-    expect rebook(dee, a, ["101", "102"]).status() == 204
+    expect dee.put("/parties/{a}", nights(["101", "102"], 1, 3)).status() == 204
     expect all_jobs() == []
     expect claim_side(ana, "103", "102").text_at("code") == "job_withdrawn"
   })
@@ -96,7 +91,7 @@ test "guests can't take a room from a party whose door is claimed" {
 
 test "guests can add one room and give up another, which is then cleaned and offered" {
   with_guests((_, dee, a) => {
-    expect rebook(dee, a, ["101", "102"]).status() == 204
+    expect dee.put("/parties/{a}", nights(["101", "102"], 1, 3)).status() == 204
     expect dee.put("/parties/{a}", giving_up(["101"], nights(["102", "103"], 1, 3))).status() == 204
     expect all_jobs() == ["urgent lock 101", "urgent lock 102", "routine clean 101"]
 
@@ -112,7 +107,7 @@ test "guests can add one room and give up another, which is then cleaned and off
 
 test "guests can stay on by giving up a room that's booked, with its door open, for another" {
   with_guests((ana, dee, a) => {
-    expect rebook(dee, a, ["101", "102"]).status() == 204
+    expect dee.put("/parties/{a}", nights(["101", "102"], 1, 3)).status() == 204
     for (room, neighbor) in [("101", "102"), ("102", "101")] {
       _ = set_side(ana, room, neighbor, :open)
     }
@@ -125,11 +120,12 @@ test "guests can stay on by giving up a room that's booked, with its door open, 
 
 test "guests aren't let into a dirty room" {
   with_guests((ana, dee, a) => {
-    expect ana.put("/rooms/102/cleaning", `{"is_clean":false}`).status() == 204
-    expect refusal(409, "not_released", () => rebook(dee, a, ["101", "102"])) == "room 102 is dirty"
+    expect dirty(ana, "102").status() == 204
+    expect refusal(409, "not_released", () => dee.put("/parties/{a}", nights(["101", "102"], 1, 3)))
+      == "room 102 is dirty"
 
     expect clean(ana, "102").status() == 204
-    expect rebook(dee, a, ["101", "102"]).status() == 204
+    expect dee.put("/parties/{a}", nights(["101", "102"], 1, 3)).status() == 204
   })
 }
 
@@ -138,12 +134,12 @@ test "guests aren't let into a room until its door to strangers is locked on bot
   with_guests((ana, dee, a) => {
     expect arrive(book(nights(["103"], 1, 3))).status() == 204
     _ = set_side(ana, room, neighbor, :open)
-    expect refusal(409, "not_released", () => rebook(dee, a, ["101", "102"]))
+    expect refusal(409, "not_released", () => dee.put("/parties/{a}", nights(["101", "102"], 1, 3)))
       == "the door from room 102 to room 103 isn't locked on both sides"
 
     expect door_jobs() == ["urgent lock {room}>{neighbor}"]
     _ = set_side(ana, room, neighbor, :locked)
-    expect rebook(dee, a, ["101", "102"]).status() == 204
+    expect dee.put("/parties/{a}", nights(["101", "102"], 1, 3)).status() == 204
   })
 }
 
@@ -151,8 +147,8 @@ test "an added room's not_released comes after room_booked, but before door_clai
   with_guests((ana, dee, a) => {
     _ = book(nights(["102", "103"], 5, 7))
     expect claim_side(ana, "102", "103").status() == 204
-    _ = ana.put("/rooms/102/cleaning", `{"is_clean":false}`)
-    _ = refusal(409, "room_booked", () => rebook(dee, a, ["101", "102"], until: 6))
-    _ = refusal(409, "not_released", () => rebook(dee, a, ["101", "102"]))
+    _ = dirty(ana, "102")
+    _ = refusal(409, "room_booked", () => dee.put("/parties/{a}", nights(["101", "102"], 1, 6)))
+    _ = refusal(409, "not_released", () => dee.put("/parties/{a}", nights(["101", "102"], 1, 3)))
   })
 }

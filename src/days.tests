@@ -6,7 +6,7 @@ import server/scenarios { Reply, TestClient, kill, start }
 import ./model { Guests, Job, Model, time_at }
 import ./scene {
   add_room, admin, arrive, claim_side, connect, depart, enter_without_end, entry_between, giving_up,
-  hire, jobs_at, set_side, with_server,
+  hire, jobs_at, report_cleaning, set_side, with_server,
 }
 
 with scenarios
@@ -107,8 +107,7 @@ fn expect_conflict(reply: Reply, code: Str) {
 
 fn Model.report_cleaning(edit self, room: Text, is_clean: Bool) {
   status = if @housekeepers.has(room) { 204 } else { 404 }
-  body = json.object().put("is_clean", is_clean).finish()
-  expect admin().put("/rooms/{room}/cleaning", body).status() == status
+  expect report_cleaning(admin(), room, is_clean).status() == status
   @clean_rooms.swap_remove(room)
   if status == 204 and is_clean { @clean_rooms.put(room) }
 }

@@ -2,7 +2,7 @@ import keys { KeyChecks }
 import server/scenarios { Reply, kill, move_clock, start }
 import ./scene {
   add_clean_corridor, add_room, admin, arrive, book, claim_side, clean, depart, door_jobs, enter,
-  entry, giving_up, hire, hotel_rows, jobs_at, nights, set_side, with_guests, with_server,
+  entry, giving_up, hire, jobs_at, nights, refusal, set_side, with_guests, with_server,
 }
 
 with scenarios
@@ -87,16 +87,9 @@ test "a job that's withdrawn by a door far down the suite is refused even to its
 }
 
 // Expects the desk's request to be refused for Ana's claim in room 1, and to change nothing.
-fn expect_refusal(request: fn() -> Reply) {
-  before = hotel_rows()
-  reply = request()
-  expect reply.status() == 409 and reply.text_at("code") == "door_claimed"
-  expect reply.text_at("error").starts_with("account 2 (ana) has claimed a door in room 1,")
-  expect hotel_rows() == before
-}
-
-fn rebook(party: Int, rooms: [Str], hour: Int) -> Reply {
-  admin().put("/parties/{party}", entry("Okafor", rooms, hour))
+fn expect_claimed(request: fn() -> Reply) {
+  expect refusal(409, "door_claimed", request)
+    .starts_with("account 2 (ana) has claimed a door in room 1,")
 }
 
 test "the desk can do anything but take a room from a party whose door is claimed" {
@@ -105,14 +98,15 @@ test "the desk can do anything but take a room from a party whose door is claime
     add_clean_corridor(3)
     family = enter(admin(), "Okafor", ["1", "2", "3"]).int_at("id")
     expect claim_side(ana, "1", "2").status() == 204
-    expect_refusal(() => enter(admin(), "Silva", ["3"], hour: 13))
-    expect_refusal(() => rebook(family, ["1", "2"], hour: 15))
-    expect_refusal(() => admin().delete("/parties/{family}"))
+    expect_claimed(() => enter(admin(), "Silva", ["3"], hour: 13))
+    expect_claimed(() => admin().put("/parties/{family}", entry("Okafor", ["1", "2"])))
+    expect_claimed(() => admin().delete("/parties/{family}"))
 
     late = enter(admin(), "Tanaka", ["2"], hour: 18).int_at("id")
-    expect_refusal(() => rebook(late, ["2"], hour: 14))
-    expect_refusal(() => rebook(family, ["1", "2", "3"], hour: 19))
-    expect rebook(family, ["1", "2", "3"], hour: 16).status() == 204
+    expect_claimed(() => admin().put("/parties/{late}", entry("Okafor", ["2"], hour: 14)))
+    rooms = ["1", "2", "3"]
+    expect_claimed(() => admin().put("/parties/{family}", entry("Okafor", rooms, hour: 19)))
+    expect admin().put("/parties/{family}", entry("Okafor", rooms, hour: 16)).status() == 204
     expect admin().delete("/parties/{late}").status() == 204
   })
 }
@@ -142,10 +136,10 @@ test "a party keeps the rooms that it holds now, which needn't be those that it 
     early = enter(admin(), "Silva", ["3", "4"], hour: 13).int_at("id")
     family = enter(admin(), "Okafor", ["1", "2", "3", "4"]).int_at("id")
     expect claim_side(ana, "1", "2").status() == 204
-    expect rebook(family, ["1", "2", "3"], hour: 15).status() == 204
+    expect admin().put("/parties/{family}", entry("Okafor", ["1", "2", "3"])).status() == 204
 
     expect admin().delete("/parties/{early}").status() == 204
-    expect_refusal(() => rebook(family, ["1", "2"], hour: 15))
+    expect_claimed(() => admin().put("/parties/{family}", entry("Okafor", ["1", "2"])))
   })
 }
 
@@ -160,8 +154,8 @@ test "guests can check in under a claim, but can't check out or give up a room u
     expect arrive(family).status() == 204
 
     _ = clean(ben, "2")
-    expect_refusal(() => depart(family))
-    expect_refusal(() => admin().put("/parties/{family}", giving_up(["2"], entry("Okafor", ["1"]))))
+    expect_claimed(() => depart(family))
+    expect_claimed(() => admin().put("/parties/{family}", giving_up(["2"], entry("Okafor", ["1"]))))
     _ = set_side(ana, "1", "2", :open)
     expect depart(family).status() == 204
   })
@@ -181,7 +175,7 @@ test "a claim outlasts others' reports, its token, a restart and a year, until a
     kill()
     move_clock(24h * 365)
     start([])
-    expect_refusal(() => enter(admin(), "Silva", ["2"], hour: 13))
+    expect_claimed(() => enter(admin(), "Silva", ["2"], hour: 13))
 
     expect set_side(mo, "1", "2", :locked).status() == 204
     expect enter(admin(), "Silva", ["2"], hour: 13).status() == 201

@@ -1,25 +1,16 @@
 import keys { KeyChecks }
 import server/db { Schema }
-import server/scenarios { Reply, move_clock }
+import server/scenarios { move_clock }
 import server/test_db
 import ./database
 import ./main
 import ./scene {
   admin, arrive, book, claim_side, depart, enter, enter_without_end, entry, entry_between,
-  hotel_rows, march, nights, open_hotel, with_server,
+  expect_booked, march, nights, open_hotel, with_server,
 }
 
 with scenarios
 with Keys, KeyChecks = scene.fake_keys()
-
-// Expects the request to be refused for that party's stay in that room, and to change nothing.
-fn expect_booked(room: Str, party: Int, request: fn() -> Reply) {
-  before = hotel_rows()
-  reply = request()
-  expect reply.status() == 409 and reply.text_at("code") == "room_booked"
-  expect reply.text_at("error") == "room {room} is booked by party {party} for some of that time"
-  expect hotel_rows() == before
-}
 
 test "a room can be booked from the moment that the last stay ends, and no sooner" {
   with_server(() => {

@@ -37,9 +37,12 @@ pub fn add_room(room: Str, housekeeper: Int? = none) -> Reply {
   admin().put("/rooms/{room}", json.object().put("housekeeper", housekeeper).finish())
 }
 
-pub fn clean(client: TestClient, room: Str) -> Reply {
-  client.put("/rooms/{room}/cleaning", `{"is_clean":true}`)
+pub fn report_cleaning(client: TestClient, room: Str, is_clean: Bool) -> Reply {
+  client.put("/rooms/{room}/cleaning", json.object().put("is_clean", is_clean).finish())
 }
+
+pub fn clean(client: TestClient, room: Str) -> Reply { report_cleaning(client, room, true) }
+pub fn dirty(client: TestClient, room: Str) -> Reply { report_cleaning(client, room, false) }
 
 pub fn connect(room: Str, neighbor: Str, position: Position) -> Reply {
   door = json.object().put("to", neighbor).put("this_side", position).put("other_side", position)
@@ -125,6 +128,11 @@ pub fn refusal(status: Int, code: Str, request: fn() -> Reply) -> Text {
   expect reply.status() == status and reply.text_at("code") == code
   expect hotel_rows() == before
   reply.text_at("error")
+}
+
+pub fn expect_booked(room: Str, party: Int, request: fn() -> Reply) {
+  expect refusal(409, "room_booked", request)
+    == "room {room} is booked by party {party} for some of that time"
 }
 
 pub fn jobs_at(client: TestClient, path: Str) -> List<Job> {

@@ -1,7 +1,7 @@
 import keys { KeyChecks }
 import server/scenarios
 import ./scene {
-  add_clean_corridor, add_corridor, add_room, admin, arrive, clean, door_jobs, enter,
+  add_clean_corridor, add_corridor, add_room, admin, arrive, clean, dirty, door_jobs, enter,
   enter_without_end, entry, entry_between, hire, jobs_at, nights, set_side, with_guests,
   with_server,
 }
@@ -33,7 +33,7 @@ test "an urgent job in a room with no housekeeper is on everyone's own list" {
     expect dee.put("/parties/{a}", nights(["101", "102"], 1, 3)).status() == 204
     for room in ["103", "105"] { expect add_room(room).status() == 204 }
     expect set_side(ana, "103", "102", :open).status() == 204
-    expect ana.put("/rooms/105/cleaning", `{"is_clean":false}`).status() == 204
+    expect dirty(ana, "105").status() == 204
 
     expect jobs_at(ana, "/jobs").map(job => job.room) == ["103", "105"]
     for client in [copy ana, copy bo, copy dee, admin()] {
@@ -43,7 +43,7 @@ test "an urgent job in a room with no housekeeper is on everyone's own list" {
 
     // It keeps its place among a housekeeper's own.
     expect set_side(ana, "102", "103", :open).status() == 204
-    expect ana.put("/rooms/104/cleaning", `{"is_clean":false}`).status() == 204
+    expect dirty(ana, "104").status() == 204
     expect jobs_at(ana, "/jobs/mine") == jobs_at(ana, "/jobs")[..3]
 
     expect add_room("103", housekeeper: 2).status() == 204
@@ -137,7 +137,7 @@ test "one open side of a door to an occupied room is locked before any arrival's
     staying = enter(admin(), "Okafor", ["1"]).int_at("id")
     expect arrive(staying).status() == 204
     _ = enter(admin(), "Silva", ["3"], hour: 13)
-    _ = admin().put("/rooms/3/cleaning", `{"is_clean":false}`)
+    _ = dirty(admin(), "3")
     _ = set_side(admin(), "2", "1", :open)
 
     expect door_jobs() == ["urgent lock 2>1"]

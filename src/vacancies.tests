@@ -3,8 +3,8 @@ import server/scenarios { TestClient }
 import ./model { Model }
 import ./sample { corridor }
 import ./scene {
-  add_room, admin, arrive, book, claim_side, connect, enter_without_end, hotel_rows, march, nights,
-  open_hotel, with_server,
+  add_room, admin, arrive, book, claim_side, connect, dirty, enter_without_end, hotel_rows, march,
+  nights, open_hotel, with_server,
 }
 
 with scenarios
@@ -55,7 +55,7 @@ test "cleaning and claims don't stop an offer" {
     (ana, dee) = open_hotel()
     _ = book(nights(["101", "102"], 5, 7))
     expect claim_side(ana, "101", "102").status() == 204
-    expect ana.put("/rooms/103/cleaning", `{"is_clean":false}`).status() == 204
+    expect dirty(ana, "103").status() == 204
     expect offered(dee, 3, 1, 2) == ["101 102 103 of 101 102 103 104 105"]
   })
 }
