@@ -2,8 +2,7 @@ import error
 import keys { KeyChecks }
 import sql
 import server/scenarios
-import server/test_db
-import ./scene { add_corridor, admin, claim_side, enter, with_server }
+import ./scene { add_corridor, admin, claim_side, enter, execute, with_server }
 
 with scenarios
 with Keys, KeyChecks = scene.fake_keys()
@@ -12,16 +11,10 @@ with Keys, KeyChecks = scene.fake_keys()
 test "the database refuses a door with only one side" {
   with_server(() => {
     add_corridor(3, :locked)
-    with db.Pool = db.new_pool(), db.Db = test_db.of_scene() {
-      expect db.execute("delete from door_side where room = '1'") fails error.Error {
-        status: 409,
-        ..,
-      }
-
-      expect db.execute("insert into door_side values ('1', '3', 'open')") fails error.Error {
-        status: 409,
-        ..,
-      }
+    expect execute("delete from door_side where room = '1'") fails error.Error { status: 409, .. }
+    expect execute("insert into door_side values ('1', '3', 'open')") fails error.Error {
+      status: 409,
+      ..,
     }
   })
 }
@@ -40,9 +33,7 @@ test "the database refuses to part the two rooms of a claimed door" {
       else => "insert into door_claim values ('2', '3', 1)"
     }
 
-    with db.Pool = db.new_pool(), db.Db = test_db.of_scene() {
-      expect db.execute(statement) fails error.Error { status: 500, .. }
-    }
+    expect execute(statement) fails error.Error { status: 500, .. }
   })
 }
 
@@ -61,12 +52,10 @@ test "the database refuses overlapping stays in one room, and one that ends befo
       else => "update booking set room = '1' where party = 3"
     }
 
-    with db.Pool = db.new_pool(), db.Db = test_db.of_scene() {
-      expect db.execute(statement) fails error.Error { status: 500, .. }
-      expect db.execute("update party set departs_at = arrives_at") fails error.Error {
-        cause: :constraint("departs_after_arriving"),
-        ..,
-      }
+    expect execute(statement) fails error.Error { status: 500, .. }
+    expect execute("update party set departs_at = arrives_at") fails error.Error {
+      cause: :constraint("departs_after_arriving"),
+      ..,
     }
   })
 }

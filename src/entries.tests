@@ -1,12 +1,10 @@
 // The names and times that can be saved.
 import json
 import keys { KeyChecks }
-import server/db
 import server/scenarios { Reply }
-import server/test_db
 import ./scene {
-  admin, arrive, book, depart, entry_between, hotel_rows, march, nights, open_hotel, with_guests,
-  with_server,
+  admin, arrive, book, depart, entry_between, execute, hotel_rows, march, nights, open_hotel,
+  with_guests, with_server,
 }
 
 with scenarios
@@ -88,14 +86,12 @@ test "a name or a time that was saved before it would be refused still shows" {
   with_server(() => {
     (ana, dee) = open_hotel()
     a = book(nights(["101"], 1, 3))
-    with db.Pool = db.new_pool(), db.Db = test_db.of_scene() {
-      expect db.execute("update account set name = ' ' where id = 2") == 1
-      expect db.execute("""
-        update party set name = ' ', arrives_at = '0001-01-01T00:00:00+05:00',
-          departs_at = '9999-12-31T23:00:00-05:00'
-        """)
-        == 1
-    }
+    expect execute("update account set name = ' ' where id = 2") == 1
+    expect execute("""
+      update party set name = ' ', arrives_at = '0001-01-01T00:00:00+05:00',
+        departs_at = '9999-12-31T23:00:00-05:00'
+      """)
+      == 1
 
     expect admin().get("/accounts").text_at("items.1.name") == " "
     expect dee.get("/parties/{a}").text_at("name") == " "

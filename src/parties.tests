@@ -1,9 +1,8 @@
 import keys { KeyChecks }
 import server/scenarios
-import server/test_db
 import ./scene {
   add_corridor, admin, arrive, clean, depart, enter, enter_without_end, entry, entry_between,
-  giving_up, hire, hotel_rows, march, set_side, with_server,
+  execute, giving_up, hire, hotel_rows, march, set_side, with_server,
 }
 
 with scenarios
@@ -121,12 +120,10 @@ test "the database refuses two parties in one room" {
   with_server(() => {
     add_corridor(1, :locked)
     for name in ["Okafor", "Silva"] { _ = enter_without_end(name, ["1"]) }
-    with db.Pool = db.new_pool(), db.Db = test_db.of_scene() {
-      expect db.execute("update party set is_checked_in = true where id = 1") == 1
-      expect db.execute("update party set is_checked_in = true where id = 2") fails error.Error {
-        status: 500,
-        ..,
-      }
+    expect execute("update party set is_checked_in = true where id = 1") == 1
+    expect execute("update party set is_checked_in = true where id = 2") fails error.Error {
+      status: 500,
+      ..,
     }
   })
 }

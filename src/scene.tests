@@ -1,8 +1,8 @@
 // Helpers for tests that run the real server beside an empty database.
 import json
 import keys { FakeKeys }
+import sql
 import server/db { Schema }
-import server/row
 import server/scenarios { Reply, TestClient, as_user }
 import server/test_db
 import ./access { Role }
@@ -19,6 +19,11 @@ pub fn fake_keys() -> FakeKeys {
 }
 
 pub fn with_server(scene: fn()) { test_db.run(main.main, database.Migrations.steps, scene) }
+
+// Runs a statement on the scene's database, and returns how many rows it changed.
+pub fn execute(statement: sql.Statement) -> Int {
+  with db.Pool = db.new_pool(), db.Db = test_db.of_scene() { db.execute(statement) }
+}
 
 pub fn with_token(name: Str, token: Str) -> TestClient {
   as_user(name).with_header("authorization", "Bearer {token}")
@@ -99,15 +104,15 @@ pub fn enter(client: TestClient, name: Str, rooms: [Str], hour: Int = 15) -> Rep
 
 // Adds a party as the service saved them before stays had an end, and returns its id.
 pub fn enter_without_end(name: Str, rooms: [Str], hour: Int = 15) -> Int {
-  with db.Pool = db.new_pool(), db.Db = test_db.of_scene() {
-    row.required(db.execute_one<Int>("""
-      with added as (
-        insert into party (name, arrives_at) values ({name}, {march(1, hour)}::text::timestamptz)
-        returning id),
-      booked as (insert into booking select id, unnest({rooms}::text[]) from added)
-      select id from added
-      """))
-  }
+  _ = execute("""
+    with added as (
+      insert into party (name, arrives_at) values ({name}, {march(1, hour)}::text::timestamptz)
+      returning id)
+    insert into booking select id, unnest({rooms}::text[]) from added
+    """)
+
+  newest = test_db.rows("select max(id) from party")[0][0]
+  newest?.to_int() else panic("a party was added")
 }
 
 pub fn arrive(party: Int) -> Reply { admin().post("/parties/{party}/check-in", "") }
