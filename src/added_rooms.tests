@@ -4,8 +4,8 @@ import keys { KeyChecks }
 import server/scenarios
 import ./model { Departure, Offer }
 import ./scene {
-  admin, arrive, book, claim_side, clean, depart, dirty, door_jobs, expect_booked, giving_up,
-  jobs_at, march, nights, refusal, set_side, with_guests,
+  admin, all_jobs, arrive, book, claim_side, clean, depart, dirty, expect_booked, giving_up, march,
+  nights, refusal, set_side, with_guests,
 }
 
 with scenarios
@@ -17,10 +17,6 @@ fn dirty_rooms() -> List<Text> {
     .items()
     .filter(room => not room.at("is_clean").bool())
     .map(room => room.at("number").text())
-}
-
-fn all_jobs() -> List<Text> {
-  jobs_at(admin(), "/jobs").map(job => "{job.purpose.kind.name} {job.action.name} {job.room}")
 }
 
 test "guests take the room next door, open the door themselves, and leave both to be cleaned" {
@@ -36,7 +32,7 @@ test "guests take the room next door, open the door themselves, and leave both t
 
     expect ana.get("/spaces").json_at("spaces.0") == `["101","102"]`
     expect depart(a).status() == 204
-    expect all_jobs() == ["routine clean 101", "routine clean 102"]
+    expect all_jobs() == ["routine: clean 101", "routine: clean 102"]
   })
 }
 
@@ -93,7 +89,7 @@ test "guests can add one room and give up another, which is then cleaned and off
   with_guests((_, dee, a) => {
     expect dee.put("/parties/{a}", nights(["101", "102"], 1, 3)).status() == 204
     expect dee.put("/parties/{a}", giving_up(["101"], nights(["102", "103"], 1, 3))).status() == 204
-    expect all_jobs() == ["urgent lock 101", "urgent lock 102", "routine clean 101"]
+    expect all_jobs() == ["urgent: lock 101>102", "urgent: lock 102>101", "routine: clean 101"]
 
     reply = dee.get("/vacancies?size=1&arrives_at={march(1, 15)}&departs_at={march(2, 11)}")
     expect json.decode<List<Offer>>(reply.json_at("vacancies")) == [
@@ -112,9 +108,9 @@ test "guests can stay on by giving up a room that's booked, with its door open, 
       _ = set_side(ana, room, neighbor, :open)
     }
 
-    _ = book(nights(["101"], 3, 4))
+    next = book(nights(["101"], 3, 4))
     expect dee.put("/parties/{a}", giving_up(["101"], nights(["102", "103"], 1, 5))).status() == 204
-    expect all_jobs() == ["urgent lock 101", "urgent lock 102", "arrival clean 101"]
+    expect all_jobs() == ["urgent: lock 101>102", "urgent: lock 102>101", "party {next}: clean 101"]
   })
 }
 
@@ -137,7 +133,7 @@ test "guests aren't let into a room until its door to strangers is locked on bot
     expect refusal(409, "not_released", () => dee.put("/parties/{a}", nights(["101", "102"], 1, 3)))
       == "the door from room 102 to room 103 isn't locked on both sides"
 
-    expect door_jobs() == ["urgent lock {room}>{neighbor}"]
+    expect all_jobs() == ["urgent: lock {room}>{neighbor}"]
     _ = set_side(ana, room, neighbor, :locked)
     expect dee.put("/parties/{a}", nights(["101", "102"], 1, 3)).status() == 204
   })

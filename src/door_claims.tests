@@ -1,7 +1,7 @@
 import keys { KeyChecks }
 import server/scenarios { Reply, kill, move_clock, start }
 import ./scene {
-  add_clean_corridor, add_room, admin, arrive, book, claim_side, clean, depart, door_jobs, enter,
+  add_clean_corridor, add_room, admin, all_jobs, arrive, book, claim_side, clean, depart, enter,
   entry, giving_up, hire, jobs_at, nights, refusal, set_side, with_guests, with_server,
 }
 
@@ -62,8 +62,7 @@ test "a housekeeper can claim a job that isn't on their own list" {
     (_, bo) = hire("Bo", :housekeeper)
     for room in ["103", "104"] { expect add_room(room).status() == 204 }
     b = book(nights(["103", "104"], 1, 3))
-    expect door_jobs() == ["arrival open 103>104", "arrival open 104>103"]
-    expect jobs_at(bo, "/jobs").map(job => job.purpose.party) == [b, b]
+    expect all_jobs() == ["party {b}: open 103>104", "party {b}: open 104>103"]
     expect jobs_at(bo, "/jobs/mine") == []
     expect claim_side(bo, "103", "104").status() == 204
   })

@@ -3,7 +3,7 @@ import keys { KeyChecks }
 import server/scenarios { TestClient }
 import server/test_db
 import ./scene {
-  admin, arrive, book, clean, connect, depart, giving_up, jobs_at, march, nights, refusal, set_side,
+  all_jobs, arrive, book, clean, connect, depart, giving_up, march, nights, refusal, set_side,
   with_guests,
 }
 
@@ -83,32 +83,23 @@ fn open_sides() -> List<Text> {
     .sorted()
 }
 
-// Returns each job in words, with the party that it's for, or else its kind.
-fn listed_jobs() -> List<Text> {
-  jobs_at(admin(), "/jobs").map(job => {
-    purpose = if job.purpose.kind == :arrival {
-      "{job.purpose.party}"
-    } else {
-      job.purpose.kind.name
-    }
-
-    "{job.action.name} {job.room}{job.door_to.map(to => ">{to}") else ""} for {purpose}"
-  })
-}
-
 test "strangers aren't let in on both sides of a door that the last guests may have opened" {
   (first, second) = each(("101", "102"), ("102", "101"))
   with_guests_in_two_rooms((ana, _, a) => {
-    expect listed_jobs() == [] and open_sides() == []
+    expect all_jobs() == [] and open_sides() == []
     expect depart(a).status() == 204
     expect open_sides() == ["101>102", "102>101"]
     expect ana.get("/spaces").json_at("spaces.0") == `["101","102"]`
-    expect listed_jobs() == ["clean 101 for routine", "clean 102 for routine"]
+    expect all_jobs() == ["routine: clean 101", "routine: clean 102"]
 
     b = book(nights(["101"], 3, 5))
     c = book(nights(["102"], 3, 5))
-    expect listed_jobs()
-      == ["lock 101>102 for {b}", "lock 102>101 for {b}", "clean 101 for {b}", "clean 102 for {c}"]
+    expect all_jobs() == [
+      "party {b}: lock 101>102",
+      "party {b}: lock 102>101",
+      "party {b}: clean 101",
+      "party {c}: clean 102",
+    ]
 
     for room in ["101", "102"] { expect clean(ana, room).status() == 204 }
     for (room, neighbor) in [(first, second), (second, first)] {
@@ -127,7 +118,7 @@ test "a door that guests left between empty rooms has no job, but stops others f
     expect dee.put("/parties/{b}", nights(["102", "103"], 1, 3)).status() == 204
     expect depart(b).status() == 204
     for room in ["102", "103"] { expect clean(ana, room).status() == 204 }
-    expect listed_jobs() == []
+    expect all_jobs() == []
 
     larger = nights(["101", "102"], 1, 3)
     for (room, neighbor) in [("102", "103"), ("103", "102")] {
@@ -145,8 +136,7 @@ test "a room that guests give up is locked off from the one that they keep, just
     moved = giving_up(["101"], nights(["102", "103"], 1, 3))
     expect dee.put("/parties/{a}", moved).status() == 204
     expect open_sides() == ["101>102", "102>101"]
-    expect listed_jobs()
-      == ["lock 101>102 for urgent", "lock 102>101 for urgent", "clean 101 for routine"]
+    expect all_jobs() == ["urgent: lock 101>102", "urgent: lock 102>101", "routine: clean 101"]
 
     for (room, neighbor) in [("101", "102"), ("102", "101")] {
       expect set_side(ana, room, neighbor, :locked).status() == 204

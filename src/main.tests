@@ -3,7 +3,7 @@ import keys { KeyChecks }
 import tasks
 import server/scenarios
 import ./scene {
-  add_corridor, admin, arrive, claim_side, clean, connect, depart, door_jobs, book, enter, entry,
+  add_corridor, admin, all_jobs, arrive, book, claim_side, clean, connect, depart, enter, entry,
   hire, nights, open_hotel, set_side, with_guests, with_server, with_token,
 }
 
@@ -245,11 +245,11 @@ test "a door that opens during a check-in either stops it, or gets an urgent job
     suite = admin().get("/suites/{id}")
     if suite.text_at("status") == "checked_in" {
       expect checked_in.status() == 204
-      expect door_jobs() == ["urgent lock 2>1"]
+      expect all_jobs() == ["urgent: lock 2>1", "routine: clean 2"]
     } else {
       expect checked_in.text_at("code") == "not_released"
       expect suite.json_at("holdups") == `[{"reason":"unlocked_door","room":"1","leads_to":"2"}]`
-      expect door_jobs() == ["arrival lock 2>1"]
+      expect all_jobs() == ["party {id}: lock 2>1", "routine: clean 2"]
     }
   })
 }

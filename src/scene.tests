@@ -144,12 +144,17 @@ pub fn jobs_at(client: TestClient, path: Str) -> List<Job> {
   json.decode<List<Job>>(client.get(path).json_at("jobs"))
 }
 
-// Returns the door jobs in words. "urgent lock 1>2" locks room 1's side of its door to room 2.
-pub fn door_jobs() -> List<Text> {
-  jobs_at(admin(), "/jobs").filter_map(job => {
-    "{job.purpose.kind.name} {job.action.name} {job.room}>{try job.door_to}"
+// "urgent: lock 1>2" locks room 1's side of its door to room 2, and "party 3: clean 1" is for the
+// arrival of party 3.
+pub fn in_words(jobs: [Job]) -> List<Text> {
+  jobs.map(job => {
+    (kind, party) = (job.purpose.kind, job.purpose.party)
+    purpose = if kind == :arrival { "party {party}" } else { "{kind.name}" }
+    "{purpose}: {job.action.name} {job.room}{job.door_to.map(to => ">{to}") else ""}"
   })
 }
+
+pub fn all_jobs() -> List<Text> { in_words(jobs_at(admin(), "/jobs")) }
 
 // ## A hotel for stays of several days
 

@@ -1,8 +1,8 @@
 import keys { KeyChecks }
 import server/scenarios
 import ./scene {
-  add_clean_corridor, add_corridor, add_room, admin, arrive, clean, dirty, door_jobs, enter,
-  enter_without_end, entry, entry_between, hire, jobs_at, nights, set_side, with_guests,
+  add_clean_corridor, add_corridor, add_room, admin, all_jobs, arrive, clean, dirty, enter,
+  enter_without_end, entry, entry_between, hire, in_words, jobs_at, nights, set_side, with_guests,
   with_server,
 }
 
@@ -14,13 +14,11 @@ test "each housekeeper gets the jobs inside their own rooms, earliest arrival fi
     (ana_id, ana) = hire("ana", :housekeeper)
     add_corridor(3, :open)
     for room in ["1", "3"] { _ = add_room(room, ana_id) }
-    _ = enter(admin(), "Okafor", ["1", "2"], hour: 16)
+    okafor = enter(admin(), "Okafor", ["1", "2"], hour: 16).int_at("id")
     silva = enter(admin(), "Silva", ["3"], hour: 14).int_at("id")
 
-    own = ana.get("/jobs/mine")
-    listed = json.decode<JobList>(own.body).jobs.map(job => "{job.action.name} {job.room}")
-    expect listed == ["lock 3", "clean 3", "clean 1"]
-    expect own.int_at("jobs.0.purpose.party") == silva
+    expect in_words(jobs_at(ana, "/jobs/mine"))
+      == ["party {silva}: lock 3>2", "party {silva}: clean 3", "party {okafor}: clean 1"]
 
     // Room 2 has no housekeeper, so its two jobs are only on the whole list.
     expect ana.get("/jobs").int_at("jobs.size") == 5
@@ -63,7 +61,7 @@ test "an urgent job stays with a housekeeper whose token is revoked, until the r
     expect jobs_at(bo, "/jobs/mine") == [] and ana.get("/jobs/mine").status() == 401
 
     expect add_room("102", bo_id).status() == 204
-    expect door_jobs() == ["urgent lock 102>101"]
+    expect all_jobs() == ["urgent: lock 102>101"]
     expect jobs_at(bo, "/jobs/mine") == jobs_at(bo, "/jobs")
   })
 }
@@ -120,8 +118,7 @@ test "strangers aren't released until both sides of the door between them are lo
       == `[{"reason":"unlocked_door","room":"1","leads_to":"2"}]`
     expect admin().get("/suites/{earlier}").json_at("holdups")
       == `[{"reason":"unlocked_door","room":"2","leads_to":"1"}]`
-    expect door_jobs() == ["arrival lock 1>2"]
-    expect jobs_at(admin(), "/jobs").map(job => job.purpose.party) == [earlier]
+    expect all_jobs() == ["party {earlier}: lock 1>2"]
     expect admin().get("/spaces").json_at("spaces") == `[["1"],["2"],["3"]]`
 
     _ = set_side(admin(), "1", "2", :locked)
@@ -136,13 +133,11 @@ test "one open side of a door to an occupied room is locked before any arrival's
     add_clean_corridor(3)
     staying = enter(admin(), "Okafor", ["1"]).int_at("id")
     expect arrive(staying).status() == 204
-    _ = enter(admin(), "Silva", ["3"], hour: 13)
+    due = enter(admin(), "Silva", ["3"], hour: 13).int_at("id")
     _ = dirty(admin(), "3")
     _ = set_side(admin(), "2", "1", :open)
 
-    expect door_jobs() == ["urgent lock 2>1"]
-    expect jobs_at(admin(), "/jobs").map(job => "{job.action.name} {job.room}")
-      == ["lock 2", "clean 3"]
+    expect all_jobs() == ["urgent: lock 2>1", "party {due}: clean 3"]
     suite = admin().get("/suites/{staying}")
     expect suite.text_at("status") == "checked_in" and suite.json_at("holdups") == "[]"
   })
@@ -158,8 +153,7 @@ test "a suite waits for the far side of a door to a room that nobody has booked"
 
     expect admin().get("/suites/{family}").json_at("holdups")
       == `[{"reason":"unlocked_door","room":"2","leads_to":"3"}]`
-    expect door_jobs() == ["arrival lock 3>2"]
-    expect jobs_at(admin(), "/jobs").map(job => job.purpose.party) == [family]
+    expect all_jobs() == ["party {family}: lock 3>2"]
   })
 }
 
@@ -170,29 +164,29 @@ test "an old job that joins the halves of a split party gets the door locked aga
     add_corridor(2, :locked)
     for room in ["1", "2"] { _ = clean(admin(), room) }
     okafor = enter(admin(), "Okafor", ["1", "2"]).int_at("id")
-    expect door_jobs() == ["arrival open 1>2", "arrival open 2>1"]
+    expect all_jobs() == ["party {okafor}: open 1>2", "party {okafor}: open 2>1"]
 
     expect admin().put("/parties/{okafor}", entry("Okafor", ["1"])).status() == 204
     parties = [okafor, enter(admin(), "Silva", ["2"]).int_at("id")]
-    expect door_jobs() == []
+    expect all_jobs() == []
     for party in parties[..guests_inside] { expect arrive(party).status() == 204 }
 
     // The first of the old jobs joins nothing by itself.
     expect set_side(admin(), "1", "2", :open).status() == 204
     expect admin().get("/spaces").json_at("spaces") == `[["1"],["2"]]`
-    kind = if guests_inside > 0 { "urgent" } else { "arrival" }
-    expect door_jobs() == ["{kind} lock 1>2"]
+    purpose = if guests_inside > 0 { "urgent" } else { "party {okafor}" }
+    expect all_jobs() == ["{purpose}: lock 1>2"]
 
     expect set_side(admin(), "2", "1", :open).status() == 204
     expect admin().get("/spaces").json_at("spaces") == `[["1","2"]]`
-    expect door_jobs() == ["{kind} lock 1>2", "{kind} lock 2>1"]
+    expect all_jobs() == ["{purpose}: lock 1>2", "{purpose}: lock 2>1"]
     for party in parties[guests_inside..] {
       expect admin().get("/suites/{party}").text_at("holdups.0.reason") == "open_door"
       expect arrive(party).text_at("code") == "not_released"
     }
 
     expect set_side(admin(), "1", "2", :locked).status() == 204
-    expect door_jobs() == ["{kind} lock 2>1"]
+    expect all_jobs() == ["{purpose}: lock 2>1"]
     expect set_side(admin(), "2", "1", :locked).status() == 204
     for party in parties[guests_inside..] { expect arrive(party).status() == 204 }
   })
