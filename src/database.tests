@@ -1,11 +1,19 @@
 import error
 import keys { KeyChecks }
 import sql
+import server/db { Schema }
 import server/scenarios
-import ./scene { add_corridor, admin, claim_side, enter, execute, with_server }
+import server/test_db
+import ./main
+import ./scene {
+  add_corridor, admin, claim_side, enter, enter_without_end, execute, expect_booked, march, nights,
+  with_server,
+}
 
 with scenarios
 with Keys, KeyChecks = scene.fake_keys()
+
+// ## Rules
 
 // The proofs about which rooms connect assume this.
 test "the database refuses a door with only one side" {
@@ -14,6 +22,18 @@ test "the database refuses a door with only one side" {
     expect execute("delete from door_side where room = '1'") fails error.Error { status: 409, .. }
     expect execute("insert into door_side values ('1', '3', 'open')") fails error.Error {
       status: 409,
+      ..,
+    }
+  })
+}
+
+test "the database refuses two parties in one room" {
+  with_server(() => {
+    add_corridor(1, :locked)
+    for name in ["Okafor", "Silva"] { _ = enter_without_end(name, ["1"]) }
+    expect execute("update party set is_checked_in = true where id = 1") == 1
+    expect execute("update party set is_checked_in = true where id = 2") fails error.Error {
+      status: 500,
       ..,
     }
   })
@@ -58,4 +78,38 @@ test "the database refuses overlapping stays in one room, and one that ends befo
       ..,
     }
   })
+}
+
+// ## Upgrades
+
+// Returns the steps that came before `add_party_departure`. The server runs the rest as it starts.
+fn steps_before_departures() -> List<db.Step> {
+  at = Migrations.steps.find_where(step => {
+    step.statement().text_if_constant()?.contains("add column departs_at") == true
+  })
+
+  copy Migrations.steps[..at else panic("a step adds departures")]
+}
+
+test "a party that was saved before stays had an end keeps its room until it's given one" {
+  test_db.run(
+    main.main,
+    steps_before_departures(),
+    inserts: [
+      "insert into room (number) values ('101')",
+      "insert into party (name, arrives_at) values ('O', '2027-03-05T15:00:00Z')",
+      "insert into booking values (1, '101')",
+    ],
+    () => {
+      for path in ["/parties", "/parties/1", "/suites", "/suites/1"] {
+        reply = admin().get(path)
+        expect reply.contains(march(5, 15)) and not reply.contains("departs_at")
+      }
+
+      expect admin().post("/parties", nights(["101"], 1, 3)).status() == 201
+      expect_booked("101", 1, () => admin().post("/parties", nights(["101"], 20, 21)))
+      expect admin().put("/parties/1", nights(["101"], 5, 7)).status() == 204
+      expect admin().post("/parties", nights(["101"], 20, 21)).status() == 201
+    },
+  )
 }

@@ -3,8 +3,8 @@ import json
 import keys { KeyChecks }
 import server/scenarios { Reply }
 import ./scene {
-  admin, arrive, book, depart, entry_between, execute, hotel_rows, march, nights, open_hotel,
-  with_guests, with_server,
+  add_corridor, admin, arrive, book, depart, enter, entry_between, execute, hotel_rows, march,
+  nights, open_hotel, with_guests, with_server,
 }
 
 with scenarios
@@ -51,6 +51,23 @@ test "a rebooking is refused for a null gives_up, a misspelled one, or a name wi
     ] {
       reply = dee.put("/parties/{a}", body)
       expect reply.status() == 400 and reply.text_at("field") == field
+    }
+  })
+}
+
+test "an entry or a rebooking needs a departure that's later than its arrival" {
+  with_server(() => {
+    add_corridor(2, :locked)
+    id = enter(admin(), "Okafor", ["1"]).int_at("id")
+    for body in [
+      `{"name":"Silva","rooms":["2"],"arrives_at":"2027-03-01T15:00:00Z"}`,
+      `{"name":"Silva","rooms":["2"],"arrives_at":"2027-03-01T15:00:00Z","departs_at":null}`,
+      entry_between("Silva", ["2"], march(1, 15), "soon"),
+      entry_between("Silva", ["2"], march(1, 15), march(1, 15)),
+      entry_between("Silva", ["2"], march(1, 15), "2027-03-01T16:00:00+02:00"),
+      entry_between("Silva", ["2"], march(1, 15), "2027-03-01T15:00:00.0000009Z"),
+    ] {
+      expect_bad_field("departs_at", id, body)
     }
   })
 }

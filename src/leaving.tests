@@ -3,8 +3,8 @@ import keys { KeyChecks }
 import server/scenarios { TestClient }
 import server/test_db
 import ./scene {
-  all_jobs, arrive, book, clean, connect, depart, giving_up, march, nights, refusal, set_side,
-  with_guests,
+  add_corridor, admin, all_jobs, arrive, book, clean, connect, depart, enter, entry, giving_up,
+  march, nights, refusal, set_side, with_guests, with_server,
 }
 
 with scenarios
@@ -60,6 +60,27 @@ test "room_in_use comes after checked_in, but before room_booked" {
     longer = nights(["101"], 1, 4)
     _ = refusal(409, "room_in_use", () => dee.put("/parties/{a}", longer))
     _ = refusal(409, "room_booked", () => dee.put("/parties/{a}", giving_up(["102"], longer)))
+  })
+}
+
+test "a room that guests give up is locked off, and is cleaned before they can have it again" {
+  with_server(() => {
+    add_corridor(2, :open)
+    id = enter(admin(), "Okafor", ["1", "2"]).int_at("id")
+    for room in ["1", "2"] { _ = clean(admin(), room) }
+    expect arrive(id).status() == 204
+    _ = clean(admin(), "2")
+
+    expect admin().put("/parties/{id}", giving_up(["2"], entry("Okafor", ["1"]))).status() == 204
+    jobs = admin().get("/jobs")
+    expect jobs.text_at("jobs.0.purpose.kind") == "urgent"
+    expect jobs.text_at("jobs.2.action") == "clean" and jobs.text_at("jobs.2.room") == "2"
+
+    both = entry("Okafor", ["1", "2"])
+    expect admin().put("/parties/{id}", both).text_at("code") == "not_released"
+    _ = clean(admin(), "2")
+    expect admin().put("/parties/{id}", both).status() == 204
+    expect admin().get("/jobs").json_at("jobs") == "[]"
   })
 }
 

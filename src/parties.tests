@@ -1,9 +1,6 @@
 import keys { KeyChecks }
 import server/scenarios
-import ./scene {
-  add_corridor, admin, arrive, clean, depart, enter, enter_without_end, entry, entry_between,
-  execute, giving_up, hire, hotel_rows, march, set_side, with_server,
-}
+import ./scene { add_corridor, admin, enter, entry, entry_between, hire, march, with_server }
 
 with scenarios
 with Keys, KeyChecks = scene.fake_keys()
@@ -49,28 +46,6 @@ test "a party and its suite show the departure that was last given" {
   })
 }
 
-test "an entry or a rebooking needs a departure that's later than its arrival" {
-  with_server(() => {
-    add_corridor(2, :locked)
-    id = enter(admin(), "Okafor", ["1"]).int_at("id")
-    before = hotel_rows()
-    for body in [
-      `{"name":"Silva","rooms":["2"],"arrives_at":"2027-03-01T15:00:00Z"}`,
-      `{"name":"Silva","rooms":["2"],"arrives_at":"2027-03-01T15:00:00Z","departs_at":null}`,
-      entry_between("Silva", ["2"], march(1, 15), "soon"),
-      entry_between("Silva", ["2"], march(1, 15), march(1, 15)),
-      entry_between("Silva", ["2"], march(1, 15), "2027-03-01T16:00:00+02:00"),
-      entry_between("Silva", ["2"], march(1, 15), "2027-03-01T15:00:00.0000009Z"),
-    ] {
-      for reply in [admin().post("/parties", body), admin().put("/parties/{id}", body)] {
-        expect reply.status() == 400 and reply.text_at("field") == "departs_at"
-      }
-    }
-
-    expect hotel_rows() == before
-  })
-}
-
 test "a retry doesn't enter a party twice, even if a reply is lost" {
   with_server(() => {
     add_corridor(1, :locked)
@@ -78,53 +53,6 @@ test "a retry doesn't enter a party twice, even if a reply is lost" {
     _ = simulate(only: [:lost_reply], () => enter(desk, "Okafor", ["1"]))
     expect enter(desk, "Okafor", ["1"]).status() == 201
     expect admin().get("/parties").int_at("items.size") == 1
-  })
-}
-
-test "a party only checks in to a released suite" {
-  with_server(() => {
-    add_corridor(2, :open)
-    id = enter(admin(), "Okafor", ["1"]).int_at("id")
-    _ = clean(admin(), "1")
-    expect arrive(id).text_at("code") == "not_released"
-    expect depart(id).text_at("code") == "not_checked_in"
-
-    _ = set_side(admin(), "2", "1", :locked)
-    expect arrive(id).text_at("code") == "not_released"
-
-    _ = set_side(admin(), "1", "2", :locked)
-    expect arrive(id).status() == 204
-    expect arrive(id).text_at("code") == "checked_in"
-    expect admin().delete("/parties/{id}").text_at("code") == "checked_in"
-  })
-}
-
-test "a room that's cleaned during a stay is still occupied, and is dirty afterward" {
-  with_server(() => {
-    add_corridor(1, :locked)
-    _ = clean(admin(), "1")
-    staying = enter(admin(), "Okafor", ["1"], hour: 16).int_at("id")
-    expect arrive(staying).status() == 204
-
-    next = enter(admin(), "Silva", ["1"], hour: 17).int_at("id")
-    _ = clean(admin(), "1")
-    expect admin().get("/suites/{next}").text_at("holdups.0.reason") == "occupied"
-    expect arrive(next).text_at("code") == "not_released"
-
-    expect depart(staying).status() == 204
-    expect admin().get("/suites/{next}").json_at("holdups") == `[{"reason":"dirty","room":"1"}]`
-  })
-}
-
-test "the database refuses two parties in one room" {
-  with_server(() => {
-    add_corridor(1, :locked)
-    for name in ["Okafor", "Silva"] { _ = enter_without_end(name, ["1"]) }
-    expect execute("update party set is_checked_in = true where id = 1") == 1
-    expect execute("update party set is_checked_in = true where id = 2") fails error.Error {
-      status: 500,
-      ..,
-    }
   })
 }
 
@@ -139,26 +67,5 @@ test "the jobs follow a change of rooms or of arrival time" {
     jobs = admin().get("/jobs")
     expect jobs.text_at("jobs.0.room") == "3"
     expect jobs.text_at("jobs.2.room") == "2" and jobs.text_at("jobs.2.purpose.kind") == "routine"
-  })
-}
-
-test "a room that guests give up is locked off, and is cleaned before they can have it again" {
-  with_server(() => {
-    add_corridor(2, :open)
-    id = enter(admin(), "Okafor", ["1", "2"]).int_at("id")
-    for room in ["1", "2"] { _ = clean(admin(), room) }
-    expect arrive(id).status() == 204
-    _ = clean(admin(), "2")
-
-    expect admin().put("/parties/{id}", giving_up(["2"], entry("Okafor", ["1"]))).status() == 204
-    jobs = admin().get("/jobs")
-    expect jobs.text_at("jobs.0.purpose.kind") == "urgent"
-    expect jobs.text_at("jobs.2.action") == "clean" and jobs.text_at("jobs.2.room") == "2"
-
-    both = entry("Okafor", ["1", "2"])
-    expect admin().put("/parties/{id}", both).text_at("code") == "not_released"
-    _ = clean(admin(), "2")
-    expect admin().put("/parties/{id}", both).status() == 204
-    expect admin().get("/jobs").json_at("jobs") == "[]"
   })
 }

@@ -1,11 +1,7 @@
 import keys { KeyChecks }
-import server/db { Schema }
 import server/scenarios { move_clock }
-import server/test_db
-import ./database
-import ./main
 import ./scene {
-  admin, arrive, book, claim_side, depart, enter, enter_without_end, entry, entry_between,
+  admin, arrive, book, claim_side, clean, depart, enter, enter_without_end, entry, entry_between,
   expect_booked, march, nights, open_hotel, with_server,
 }
 
@@ -66,7 +62,7 @@ test "a departure time that has passed frees no room" {
     a = book(nights(["101"], 1, 3))
     if has_come { expect arrive(a).status() == 204 }
     b = book(nights(["101"], 4, 6))
-    _ = scene.clean(ana, "101")
+    _ = clean(ana, "101")
     (suites, jobs) = (ana.get("/suites").body, ana.get("/jobs").body)
 
     move_clock(24h * 4)
@@ -105,30 +101,6 @@ test "room_booked comes after the other refusals, but before door_claimed" {
     expect dee.post("/parties", nights(["102", "104"], 5, 7)).text_at("code") == "not_connected"
     expect dee.put("/parties/99", nights(["102"], 5, 7)).status() == 404
   })
-}
-
-test "a party that was saved before stays had an end keeps its room until it's given one" {
-  old_steps = database.Migrations.steps[..9]  // The server runs the rest as it starts.
-  test_db.run(
-    main.main,
-    old_steps,
-    inserts: [
-      "insert into room (number) values ('101')",
-      "insert into party (name, arrives_at) values ('O', '2027-03-05T15:00:00Z')",
-      "insert into booking values (1, '101')",
-    ],
-    () => {
-      for path in ["/parties", "/parties/1", "/suites", "/suites/1"] {
-        reply = admin().get(path)
-        expect reply.contains(march(5, 15)) and not reply.contains("departs_at")
-      }
-
-      expect admin().post("/parties", nights(["101"], 1, 3)).status() == 201
-      expect_booked("101", 1, () => admin().post("/parties", nights(["101"], 20, 21)))
-      expect admin().put("/parties/1", nights(["101"], 5, 7)).status() == 204
-      expect admin().post("/parties", nights(["101"], 20, 21)).status() == 201
-    },
-  )
 }
 
 test "parties from before stays had an end take turns, and are given ends from the first on" {
