@@ -3,7 +3,7 @@ import json
 import keys { KeyChecks }
 import random { Rng }
 import server/scenarios { Reply, TestClient, kill, start }
-import ./model { Guests, Job, Model, time_at }
+import ./model { Answer, Guests, Job, Model, admin_id, sides_to_open, time_at }
 import ./scene {
   add_room, admin, arrive, claim_side, connect, depart, enter_without_end, entry_between, giving_up,
   hire, jobs_at, report_cleaning, set_side, with_server,
@@ -14,7 +14,6 @@ with Keys, KeyChecks = scene.fake_keys()
 
 data Worker { id: Int, client: TestClient }
 
-const admin_id = 1
 const ana_id = 2
 const bo_id = 3
 
@@ -25,91 +24,46 @@ fn housekeeper(name: Str) -> Worker {
   Worker { id, client }
 }
 
-// ## Each of these makes a change in both, and expects the model's status from the server
+// ## Each of these makes a change in both, and expects the model's answer from the server
 
-fn Model.put_room(edit self, room: Text, housekeeper: Int?) {
-  expect add_room(room, housekeeper).status() == 204
-  @housekeepers[room] = housekeeper
+data Mirror { model: Model = Model {} }
+
+fn expect_answer(reply: Reply, answer: Answer) {
+  expect reply.status() == answer.status
+  if answer.code is some(code) { expect reply.text_at("code") == code }
+  if answer.message_start is some(words) { expect reply.text_at("error").starts_with(words) }
 }
 
-fn Model.remove_room(edit self, room: Text) {
-  is_in_use =
-    @rooms().any(other => @has_door(room, other)) or @parties.any(party => party.rooms.has(room))
-  status = if not @housekeepers.has(room) { 404 } else if is_in_use { 409 } else { 204 }
-  expect admin().delete("/rooms/{room}").status() == status
-  if status != 204 { return }
-  @housekeepers.swap_remove(room)
-  @clean_rooms.swap_remove(room)
+fn Mirror.put_room(edit self, room: Text, housekeeper: Int?) {
+  expect_answer(add_room(room, housekeeper), @model.put_room(room, housekeeper))
 }
 
-fn Model.add_door(edit self, room: Text, neighbor: Text, is_open: Bool) {
-  status = if not @housekeepers.has(room) {
-    404
-  } else if room == neighbor or not @housekeepers.has(neighbor) {
-    400
-  } else if @has_door(room, neighbor) {
-    409
-  } else {
-    204
-  }
-
-  expect connect(room, neighbor, if is_open { :open } else { :locked }).status() == status
-  if status != 204 { return }
-  @open_sides[(room, neighbor)] = is_open
-  @open_sides[(neighbor, room)] = is_open
-  @let_guests_use_their_doors()
+fn Mirror.remove_room(edit self, room: Text) {
+  expect_answer(admin().delete("/rooms/{room}"), @model.remove_room(room))
 }
 
-fn Model.remove_door(edit self, room: Text, neighbor: Text) {
-  is_in_suite = @parties.any(party => party.rooms.has(room) and party.rooms.has(neighbor))
-  status = if not @has_door(room, neighbor) { 404 } else if is_in_suite { 409 } else { 204 }
-  expect admin().delete("/rooms/{room}/doors/{neighbor}").status() == status
-  if status == 204 {
-    @open_sides.retain((side, _) => side != (room, neighbor) and side != (neighbor, room))
-    @doubtful_sides.retain(side => side != (room, neighbor) and side != (neighbor, room))
-  }
+fn Mirror.report_cleaning(edit self, room: Text, is_clean: Bool) {
+  expect_answer(report_cleaning(admin(), room, is_clean), @model.report_cleaning(room, is_clean))
 }
 
-fn Model.report_side(edit self, room: Text, neighbor: Text, is_open: Bool, worker: Worker) {
-  status = if @has_door(room, neighbor) { 204 } else { 404 }
+fn Mirror.add_door(edit self, room: Text, neighbor: Text, is_open: Bool) {
+  reply = connect(room, neighbor, if is_open { :open } else { :locked })
+  expect_answer(reply, @model.add_door(room, neighbor, is_open))
+}
+
+fn Mirror.remove_door(edit self, room: Text, neighbor: Text) {
+  reply = admin().delete("/rooms/{room}/doors/{neighbor}")
+  expect_answer(reply, @model.remove_door(room, neighbor))
+}
+
+fn Mirror.report_side(edit self, room: Text, neighbor: Text, is_open: Bool, worker: Worker) {
   reply = set_side(worker.client, room, neighbor, if is_open { :open } else { :locked })
-  expect reply.status() == status
-  if status != 204 { return }
-  @open_sides[(room, neighbor)] = is_open
-  @doubtful_sides.swap_remove((room, neighbor))
-  @let_guests_use_their_doors()
-  if worker.id == admin_id or @claimants.get((room, neighbor)) == worker.id {
-    _ = @claimants.swap_remove((room, neighbor))
-  }
+  expect_answer(reply, @model.report_side(room, neighbor, is_open, worker.id))
 }
 
-fn Model.claim_side(edit self, room: Text, neighbor: Text, worker: Worker) {
+fn Mirror.claim_side(edit self, room: Text, neighbor: Text, worker: Worker) {
   reply = claim_side(worker.client, room, neighbor)
-  if not @has_door(room, neighbor) {
-    expect reply.status() == 404
-  } else if not sides_to_open(@jobs()).has((room, neighbor)) {
-    expect_conflict(reply, "job_withdrawn")
-  } else if @claimants.get((room, neighbor)) is some(claimant) and claimant != worker.id {
-    expect_conflict(reply, "door_claimed")
-  } else {
-    expect reply.status() == 204
-    @claimants[(room, neighbor)] = worker.id
-  }
-}
-
-fn sides_to_open(jobs: [Job]) -> List<(Text, Text)> {
-  jobs.filter(job => job.action == :open).filter_map(job => (job.room, try job.door_to))
-}
-
-fn expect_conflict(reply: Reply, code: Str) {
-  expect reply.status() == 409 and reply.text_at("code") == code
-}
-
-fn Model.report_cleaning(edit self, room: Text, is_clean: Bool) {
-  status = if @housekeepers.has(room) { 204 } else { 404 }
-  expect report_cleaning(admin(), room, is_clean).status() == status
-  @clean_rooms.swap_remove(room)
-  if status == 204 and is_clean { @clean_rooms.put(room) }
+  expect_answer(reply, @model.claim_side(room, neighbor, worker.id))
 }
 
 fn entry_for(rooms: Set<Text>, hour: Int, end: Int) -> Text {
@@ -117,100 +71,65 @@ fn entry_for(rooms: Set<Text>, hour: Int, end: Int) -> Text {
   entry_between("Okafor", booked.map(room => room[..]), time_at(hour), time_at(end))
 }
 
-fn Model.book(edit self, rooms: Set<Text>, hour: Int, end: Int) {
+fn Mirror.book(edit self, rooms: Set<Text>, hour: Int, end: Int) {
   reply = admin().post("/parties", entry_for(rooms, hour, end))
-  party = Guests { id: Int.max_value(), rooms, hour, end }
-  if not @is_suite(rooms) {
-    expect reply.status() == 400
-  } else if @clash(party) is some(clash) {
-    expect_room_booked(reply, clash)
-  } else if @breaks_a_claim(@parties + [party]) {
-    expect_conflict(reply, "door_claimed")
-  } else {
-    expect reply.status() == 201
-    @parties.push(Guests { ..party, id: reply.int_at("id") })
-  }
-}
-
-fn expect_room_booked(reply: Reply, clash: (Text, Int)) {
-  expect_conflict(reply, "room_booked")
-  expect reply.text_at("error").starts_with("room {clash.0} is booked by party {clash.1} ")
+  id = if reply.status() == 201 { reply.int_at("id") } else { 0 }
+  expect_answer(reply, @model.book(id, rooms, hour, end))
 }
 
 // Asks for rooms, and books the first that are offered.
-fn Model.book_an_offer(edit self, size: Int, hour: Int, end: Int) {
+fn Mirror.book_an_offer(edit self, size: Int, hour: Int, end: Int) {
   reply = admin().get("/vacancies?size={size}&arrives_at={time_at(hour)}&departs_at={time_at(end)}")
-  offers = @offers(size, hour, end)
+  offers = @model.offers(size, hour, end)
   expect reply.json_at("vacancies") == json.encode(offers)
   if offers.first() is some(offer) { @book(Set.of(offer.rooms), hour, end) }
 }
 
-fn Model.rebook(edit self, party: Guests, rooms: Set<Text>, hour: Int, end: Int, gives_up: [Text]) {
-  changed = Guests { ..party, rooms, hour, end }
-  rebooked = @without(party) + [changed]
-  added = rooms.difference(party.rooms)
-  left = party.rooms.difference(rooms)
+fn Mirror.book_without_end(edit self, rooms: [Text], hour: Int) {
+  id = enter_without_end("Okafor", rooms.map(room => room[..]), hour)
+  @model.parties.push(Guests { id, rooms: Set.of(rooms), hour, end: none })
+}
+
+fn Mirror.rebook(
+  edit self,
+  party: Guests,
+  rooms: Set<Text>,
+  hour: Int,
+  end: Int,
+  gives_up: [Text],
+) {
   body = giving_up(gives_up.map(room => room[..]), entry_for(rooms, hour, end))
   reply = admin().put("/parties/{party.id}", body)
-  if not @is_suite(rooms) {
-    expect reply.status() == 400
-  } else if party.is_in and added == rooms {
-    expect_conflict(reply, "checked_in")
-  } else if party.is_in and left.difference(Set.of(gives_up)).keys().min() is some(lowest) {
-    expect_conflict(reply, "room_in_use")
-    expect reply.text_at("error").starts_with("guests are in room {lowest},")
-  } else if @clash(changed) is some(clash) {
-    expect_room_booked(reply, clash)
-  } else if party.is_in and not added.all(room => @is_fit_to_add(room, rooms)) {
-    expect_conflict(reply, "not_released")
-  } else if @breaks_a_claim(rebooked) {
-    expect_conflict(reply, "door_claimed")
-  } else {
-    expect reply.status() == 204
-    @parties = rebooked
-    if party.is_in {
-      @clean_rooms = @clean_rooms.difference(added).difference(left)
-      for room in left { @leave(party, room) }
-      expect rooms.all(room => @holder(room) == changed)
-      expect not added.any(room => @has_doubtful_way_out(room, rooms))
-      @let_guests_use_their_doors()
-    }
+  changed = Guests { ..party, rooms, hour, end }
+  expect_answer(reply, @model.rebook(party, changed, gives_up))
+  if party.is_in and reply.status() == 204 {
+    expect_safe_entry(@model, changed, rooms.difference(party.rooms))
   }
 }
 
-fn Model.cancel(edit self, party: Guests) {
-  reply = admin().delete("/parties/{party.id}")
-  if party.is_in { return expect_conflict(reply, "checked_in") }
-  if @breaks_a_claim(@without(party)) { return expect_conflict(reply, "door_claimed") }
-  expect reply.status() == 204
-  @parties = @without(party)
+fn Mirror.cancel(edit self, party: Guests) {
+  expect_answer(admin().delete("/parties/{party.id}"), @model.cancel(party))
 }
 
-fn Model.check_in(edit self, party: Guests) {
-  status = if @status(party) == "released" { 204 } else { 409 }
-  expect arrive(party.id).status() == status
-  if status != 204 { return }
-  expect not party.rooms.any(room => @has_doubtful_way_out(room, party.rooms))
-  @clean_rooms = @clean_rooms.difference(party.rooms)
-  @parties = @without(party) + [Guests { ..party, is_in: true }]
-  @let_guests_use_their_doors()
+fn Mirror.check_in(edit self, party: Guests) {
+  reply = arrive(party.id)
+  expect_answer(reply, @model.check_in(party))
+  if reply.status() == 204 {
+    expect_safe_entry(@model, Guests { ..party, is_in: true }, party.rooms)
+  }
 }
 
-fn Model.check_out(edit self, party: Guests) {
-  reply = depart(party.id)
-  if not party.is_in { return expect_conflict(reply, "not_checked_in") }
-  if @breaks_a_claim(@without(party)) { return expect_conflict(reply, "door_claimed") }
-  expect reply.status() == 204
-  @clean_rooms = @clean_rooms.difference(party.rooms)
-  for room in party.rooms { @leave(party, room) }
-  @parties = @without(party)
+fn Mirror.check_out(edit self, party: Guests) {
+  expect_answer(depart(party.id), @model.check_out(party))
 }
 
-fn Model.without(self, party: Guests) -> List<Guests> {
-  @parties.filter(other => other.id != party.id)
+// Call this once guests have been let into the `entered` rooms of their suite.
+fn expect_safe_entry(model: Model, guests: Guests, entered: Set<Text>) {
+  expect guests.rooms.all(room => model.holder(room) == guests)
+  expect not entered.any(room => model.has_doubtful_way_out(room, guests.rooms))
 }
 
-fn Model.do_jobs(edit self, jobs: [Job], worker: Worker) {
+fn Mirror.do_jobs(edit self, jobs: [Job], worker: Worker) {
   for job in jobs {
     match job.door_to {
       some(neighbor) => @report_side(job.room, neighbor, job.action == :open, worker)
@@ -220,9 +139,9 @@ fn Model.do_jobs(edit self, jobs: [Job], worker: Worker) {
 }
 
 // The first list of jobs locks and cleans, and the second opens.
-fn Model.turn_over(edit self, worker: Worker) {
+fn Mirror.turn_over(edit self, worker: Worker) {
   for _ in 0..2 { @do_jobs(jobs_at(admin(), "/jobs"), worker) }
-  for party in @by_arrival() { @check_in(party) }
+  for party in @model.by_arrival() { @check_in(party) }
 }
 
 // ## Comparing
@@ -369,7 +288,7 @@ const steps_around_leaving: List<Step> = [
 fn pick<T: Copy>(edit rng: Rng, choices: [T]) -> T { choices[rng.below(choices.size)] }
 
 // Each step is about a door and a party that exist, if it can be, since refusals show little.
-fn Model.take_step(
+fn Mirror.take_step(
   edit self,
   steps: [Step],
   staff: [Worker],
@@ -377,12 +296,12 @@ fn Model.take_step(
   edit old_list: List<Job>,
 ) {
   (room, other) = (pick(edit rng, numbers), pick(edit rng, numbers))
-  (near, far) = pick(edit rng, @open_sides.keys() + [(room, other)])
+  (near, far) = pick(edit rng, @model.open_sides.keys() + [(room, other)])
   rooms = Set<Text>.of([near, far, room, other][..1 + rng.below(4)])
   hour = 11 + rng.below(8)
   end = hour + 1 + rng.below(2)
   is_so = rng.below(2) == 0
-  chosen = copy rng.choice(@parties)
+  chosen = copy rng.choice(@model.parties)
   worker = pick(edit rng, staff)
   gives_up = pick(edit rng, [numbers, numbers, numbers, [near, far], []])
 
@@ -397,12 +316,12 @@ fn Model.take_step(
       @report_side(far, near, true, worker)
     }
     (:claim_side, _) => {
-      listed = sides_to_open(@jobs())
+      listed = sides_to_open(@model.jobs())
       (from, to) = pick(edit rng, listed + listed + sides_to_open(old_list) + [(near, far)])
       @claim_side(from, to, worker)
     }
     (:report_claimed_side, _) => {
-      (from, to) = pick(edit rng, @claimants.keys() + [(near, far)])
+      (from, to) = pick(edit rng, @model.claimants.keys() + [(near, far)])
       @report_side(from, to, is_so, worker)
     }
     (:report_cleaning, _) => @report_cleaning(room, is_so)
@@ -422,8 +341,9 @@ fn Model.take_step(
       @rebook(party, kept, party.hour, party.end else party.hour + 1, gives_up)
     }
     (:take_next_door, some(party)) => {
-      guests = pick(edit rng, @parties.filter(staying => staying.is_in) + [party])
-      next_door = @rooms().filter(number => guests.rooms.any(own => @has_door(own, number)))
+      guests = pick(edit rng, @model.parties.filter(staying => staying.is_in) + [party])
+      next_door =
+        @model.rooms().filter(number => guests.rooms.any(own => @model.has_door(own, number)))
       var wanted = guests.rooms.filter(number => is_so or number != room)
       wanted.put(pick(edit rng, next_door.filter(number => not wanted.has(number)) + [other]))
       @rebook(guests, wanted, guests.hour, guests.end else guests.hour + 1, gives_up)
@@ -435,53 +355,51 @@ fn Model.take_step(
 }
 
 // Returns a ring of three rooms, with a fourth off one corner and a fifth by itself.
-fn set_up_hotel(edit rng: Rng, has_open_doors: Bool) -> Model {
-  var model = Model {}
-  for room in numbers { model.put_room(room, pick(edit rng, [ana_id, bo_id])) }
+fn set_up_hotel(edit rng: Rng, has_open_doors: Bool) -> Mirror {
+  var hotel = Mirror {}
+  for room in numbers { hotel.put_room(room, pick(edit rng, [ana_id, bo_id])) }
   for (room, neighbor) in [("1", "2"), ("2", "3"), ("3", "1"), ("3", "4")] {
-    model.add_door(room, neighbor, has_open_doors and rng.below(2) == 0)
+    hotel.add_door(room, neighbor, has_open_doors and rng.below(2) == 0)
   }
 
-  model
+  hotel
 }
 
 // Adds up to three parties from before stays had an end. They may overlap any others, and may tie.
-fn Model.add_old_parties(edit self, edit rng: Rng) {
+fn Mirror.add_old_parties(edit self, edit rng: Rng) {
   for _ in 0..rng.below(4) {
     first = rng.below(4)
     rooms = numbers[first..first + 1 + rng.below(4 - first)]
-    hour = 15 + rng.below(3)
-    id = enter_without_end("Okafor", rooms.map(room => room[..]), hour)
-    @parties.push(Guests { id, rooms: Set.of(rooms), hour, end: none })
+    @book_without_end(rooms, hour: 15 + rng.below(3))
   }
 }
 
 // Takes some steps, and then has every party check in and out.
-fn Model.play_day(edit self, steps: [Step], staff: [Worker], edit rng: Rng) {
+fn Mirror.play_day(edit self, steps: [Step], staff: [Worker], edit rng: Rng) {
   ana = staff[0].client
   var old_list = List<Job>()
   for _ in 0..30 {
     @take_step(steps, staff, edit rng, edit old_list)
-    @expect_agreement(ana)
+    @model.expect_agreement(ana)
   }
 
-  for (room, neighbor) in @claimants.keys() { @report_side(room, neighbor, true, manager()) }
-  for _ in 0..@parties.size {
+  for (room, neighbor) in @model.claimants.keys() { @report_side(room, neighbor, true, manager()) }
+  for _ in 0..@model.parties.size {
     @turn_over(manager())
-    @expect_agreement(ana)
-    for party in @by_arrival() { @check_out(party) }
+    @model.expect_agreement(ana)
+    for party in @model.by_arrival() { @check_out(party) }
   }
 
-  expect @parties.is_empty()
+  expect @model.parties.is_empty()
 }
 
 test "the server agrees with the model, and every party gets its turn" (seed: u64) {
   set_time_limit(120s)
   with_server(() => {
     staff = [housekeeper("ana"), housekeeper("bo"), manager()]
-    var rng = random.new(seed), model = set_up_hotel(edit rng, has_open_doors: true)
-    model.add_old_parties(edit rng)
-    model.play_day(any_steps, staff, edit rng)
+    var rng = random.new(seed), hotel = set_up_hotel(edit rng, has_open_doors: true)
+    hotel.add_old_parties(edit rng)
+    hotel.play_day(any_steps, staff, edit rng)
   })
 }
 
@@ -489,11 +407,11 @@ test "a claimed door stays within one party's rooms, whatever the desk does" (se
   set_time_limit(120s)
   with_server(() => {
     staff = [housekeeper("ana"), housekeeper("bo"), manager()]
-    var rng = random.new(seed), model = set_up_hotel(edit rng, has_open_doors: false)
-    model.book(Set.of(numbers[..2 + rng.below(3)]), hour: 15, end: 16)
-    model.add_old_parties(edit rng)
-    model.claim_side("1", "2", staff[0])
-    model.play_day(steps_around_claims, staff, edit rng)
+    var rng = random.new(seed), hotel = set_up_hotel(edit rng, has_open_doors: false)
+    hotel.book(Set.of(numbers[..2 + rng.below(3)]), hour: 15, end: 16)
+    hotel.add_old_parties(edit rng)
+    hotel.claim_side("1", "2", staff[0])
+    hotel.play_day(steps_around_claims, staff, edit rng)
   })
 }
 
@@ -501,17 +419,17 @@ test "guests who have checked in get the room next door just when the model says
   set_time_limit(120s)
   with_server(() => {
     staff = [housekeeper("ana"), housekeeper("bo"), manager()]
-    var rng = random.new(seed), model = set_up_hotel(edit rng, has_open_doors: false)
-    for room in numbers { model.report_cleaning(room, true) }
-    model.book(Set.of(numbers[..1]), hour: 12, end: 14)
-    model.turn_over(manager())
-    model.book(Set.of(numbers[2..4]), hour: 15, end: 16)
-    if rng.below(2) == 0 { model.claim_side("3", "4", staff[0]) }
-    for (room, neighbor) in model.open_sides.keys() {
-      if rng.below(4) == 0 { model.report_side(room, neighbor, true, staff[1]) }
+    var rng = random.new(seed), hotel = set_up_hotel(edit rng, has_open_doors: false)
+    for room in numbers { hotel.report_cleaning(room, true) }
+    hotel.book(Set.of(numbers[..1]), hour: 12, end: 14)
+    hotel.turn_over(manager())
+    hotel.book(Set.of(numbers[2..4]), hour: 15, end: 16)
+    if rng.below(2) == 0 { hotel.claim_side("3", "4", staff[0]) }
+    for (room, neighbor) in hotel.model.open_sides.keys() {
+      if rng.below(4) == 0 { hotel.report_side(room, neighbor, true, staff[1]) }
     }
 
-    model.play_day(steps_around_guests, staff, edit rng)
+    hotel.play_day(steps_around_guests, staff, edit rng)
   })
 }
 
@@ -519,12 +437,18 @@ test "nobody is released beside a door that guests could have left open" (seed: 
   set_time_limit(120s)
   with_server(() => {
     staff = [housekeeper("ana"), housekeeper("bo"), manager()]
-    var rng = random.new(seed), model = set_up_hotel(edit rng, has_open_doors: false)
-    for room in numbers { model.report_cleaning(room, true) }
-    model.book(Set.of(numbers[..1]), hour: 12, end: 14)
-    model.turn_over(manager())
-    model.rebook(copy model.parties[0], Set.of(numbers[..2 + rng.below(3)]), 12, 14, gives_up: [])
-    model.book(Set.of([pick(edit rng, numbers[..4])]), hour: 15, end: 16)
-    model.play_day(steps_around_leaving, staff, edit rng)
+    var rng = random.new(seed), hotel = set_up_hotel(edit rng, has_open_doors: false)
+    for room in numbers { hotel.report_cleaning(room, true) }
+    hotel.book(Set.of(numbers[..1]), hour: 12, end: 14)
+    hotel.turn_over(manager())
+    hotel.rebook(
+      copy hotel.model.parties[0],
+      Set.of(numbers[..2 + rng.below(3)]),
+      12,
+      14,
+      gives_up: [],
+    )
+    hotel.book(Set.of([pick(edit rng, numbers[..4])]), hour: 15, end: 16)
+    hotel.play_day(steps_around_leaving, staff, edit rng)
   })
 }
