@@ -1,214 +1,17 @@
-// Plays generated days on both the server and the model, and compares all that they say.
-import json
+// Generates days in a small hotel, and plays them on both the server and the model.
 import keys { KeyChecks }
 import random { Rng }
-import server/scenarios { Reply, TestClient, kill, start }
-import ./model { Answer, Guests, Job, Model, admin_id, sides_to_open, time_at }
-import ./scene {
-  add_room, admin, arrive, claim_side, connect, depart, enter_without_end, entry_between, giving_up,
-  hire, jobs_at, report_cleaning, set_side, with_server,
-}
+import server/scenarios { kill, start }
+import ./invariants { expect_no_harm }
+import ./mirror { Mirror, Worker, housekeeper, manager }
+import ./model { Job, sides_to_open }
+import ./scene { admin, jobs_at, with_server }
 
 with scenarios
 with Keys, KeyChecks = scene.fake_keys()
 
-data Worker { id: Int, client: TestClient }
-
 const ana_id = 2
 const bo_id = 3
-
-fn manager() -> Worker { Worker { id: admin_id, client: admin() } }
-
-fn housekeeper(name: Str) -> Worker {
-  (id, client) = hire(name, :housekeeper)
-  Worker { id, client }
-}
-
-// ## Each of these makes a change in both, and expects the model's answer from the server
-
-data Mirror { model: Model = Model {} }
-
-fn expect_answer(reply: Reply, answer: Answer) {
-  expect reply.status() == answer.status
-  if answer.code is some(code) { expect reply.text_at("code") == code }
-  if answer.message_start is some(words) { expect reply.text_at("error").starts_with(words) }
-}
-
-fn Mirror.put_room(edit self, room: Text, housekeeper: Int?) {
-  expect_answer(add_room(room, housekeeper), @model.put_room(room, housekeeper))
-}
-
-fn Mirror.remove_room(edit self, room: Text) {
-  expect_answer(admin().delete("/rooms/{room}"), @model.remove_room(room))
-}
-
-fn Mirror.report_cleaning(edit self, room: Text, is_clean: Bool) {
-  expect_answer(report_cleaning(admin(), room, is_clean), @model.report_cleaning(room, is_clean))
-}
-
-fn Mirror.add_door(edit self, room: Text, neighbor: Text, is_open: Bool) {
-  reply = connect(room, neighbor, if is_open { :open } else { :locked })
-  expect_answer(reply, @model.add_door(room, neighbor, is_open))
-}
-
-fn Mirror.remove_door(edit self, room: Text, neighbor: Text) {
-  reply = admin().delete("/rooms/{room}/doors/{neighbor}")
-  expect_answer(reply, @model.remove_door(room, neighbor))
-}
-
-fn Mirror.report_side(edit self, room: Text, neighbor: Text, is_open: Bool, worker: Worker) {
-  reply = set_side(worker.client, room, neighbor, if is_open { :open } else { :locked })
-  expect_answer(reply, @model.report_side(room, neighbor, is_open, worker.id))
-}
-
-fn Mirror.claim_side(edit self, room: Text, neighbor: Text, worker: Worker) {
-  reply = claim_side(worker.client, room, neighbor)
-  expect_answer(reply, @model.claim_side(room, neighbor, worker.id))
-}
-
-fn entry_for(rooms: Set<Text>, hour: Int, end: Int) -> Text {
-  booked = rooms.keys()
-  entry_between("Okafor", booked.map(room => room[..]), time_at(hour), time_at(end))
-}
-
-fn Mirror.book(edit self, rooms: Set<Text>, hour: Int, end: Int) {
-  reply = admin().post("/parties", entry_for(rooms, hour, end))
-  id = if reply.status() == 201 { reply.int_at("id") } else { 0 }
-  expect_answer(reply, @model.book(id, rooms, hour, end))
-}
-
-// Asks for rooms, and books the first that are offered.
-fn Mirror.book_an_offer(edit self, size: Int, hour: Int, end: Int) {
-  reply = admin().get("/vacancies?size={size}&arrives_at={time_at(hour)}&departs_at={time_at(end)}")
-  offers = @model.offers(size, hour, end)
-  expect reply.json_at("vacancies") == json.encode(offers)
-  if offers.first() is some(offer) { @book(Set.of(offer.rooms), hour, end) }
-}
-
-fn Mirror.book_without_end(edit self, rooms: [Text], hour: Int) {
-  id = enter_without_end("Okafor", rooms.map(room => room[..]), hour)
-  @model.parties.push(Guests { id, rooms: Set.of(rooms), hour, end: none })
-}
-
-fn Mirror.rebook(
-  edit self,
-  party: Guests,
-  rooms: Set<Text>,
-  hour: Int,
-  end: Int,
-  gives_up: [Text],
-) {
-  body = giving_up(gives_up.map(room => room[..]), entry_for(rooms, hour, end))
-  reply = admin().put("/parties/{party.id}", body)
-  changed = Guests { ..party, rooms, hour, end }
-  expect_answer(reply, @model.rebook(party, changed, gives_up))
-  if party.is_in and reply.status() == 204 {
-    expect_safe_entry(@model, changed, rooms.difference(party.rooms))
-  }
-}
-
-fn Mirror.cancel(edit self, party: Guests) {
-  expect_answer(admin().delete("/parties/{party.id}"), @model.cancel(party))
-}
-
-fn Mirror.check_in(edit self, party: Guests) {
-  reply = arrive(party.id)
-  expect_answer(reply, @model.check_in(party))
-  if reply.status() == 204 {
-    expect_safe_entry(@model, Guests { ..party, is_in: true }, party.rooms)
-  }
-}
-
-fn Mirror.check_out(edit self, party: Guests) {
-  expect_answer(depart(party.id), @model.check_out(party))
-}
-
-// Call this once guests have been let into the `entered` rooms of their suite.
-fn expect_safe_entry(model: Model, guests: Guests, entered: Set<Text>) {
-  expect guests.rooms.all(room => model.holder(room) == guests)
-  expect not entered.any(room => model.has_doubtful_way_out(room, guests.rooms))
-}
-
-fn Mirror.do_jobs(edit self, jobs: [Job], worker: Worker) {
-  for job in jobs {
-    match job.door_to {
-      some(neighbor) => @report_side(job.room, neighbor, job.action == :open, worker)
-      none => @report_cleaning(job.room, true)
-    }
-  }
-}
-
-// The first list of jobs locks and cleans, and the second opens.
-fn Mirror.turn_over(edit self, worker: Worker) {
-  for _ in 0..2 { @do_jobs(jobs_at(admin(), "/jobs"), worker) }
-  for party in @model.by_arrival() { @check_in(party) }
-}
-
-// ## Comparing
-
-data Door is json.Json { to: Text, this_side: Text, claimed_by: Int? }
-data Times is json.Json { arrives_at: Text, departs_at: Text? }
-
-fn expect_jobs(listed: [Job], wanted: [Job]) {
-  expect listed.map(job => json.encode(job)).sorted()
-    == wanted.map(job => json.encode(job)).sorted()
-  expect listed.map(job => job.place()).is_sorted()
-}
-
-fn Model.expect_agreement(self, ana: TestClient) {
-  expect_jobs(jobs_at(ana, "/jobs"), @jobs())
-  expect_jobs(jobs_at(ana, "/jobs/mine"), @own_jobs(ana_id))
-  expect_jobs(jobs_at(admin(), "/jobs/mine"), @own_jobs(admin_id))
-  expect ana.get("/spaces").json_at("spaces") == json.encode(@spaces_among(@rooms()))
-
-  for until in [15, 23] {
-    expect ana.get("/departures?until={time_at(until)}").json_at("departures")
-      == json.encode(@departures(until))
-  }
-
-  rooms = ana.get("/rooms")
-  for index, room in @rooms() {
-    expect rooms.json_at("items.{index}.is_clean") == "{@clean_rooms.has(room)}"
-  }
-
-  for room in @rooms() {
-    for door in json.decode<List<Door>>(ana.get("/rooms/{room}/doors").json_at("doors")) {
-      expect @open_sides.get((room, door.to)) == (door.this_side == "open")
-      expect door.claimed_by == @claimants.get((room, door.to))
-    }
-  }
-
-  // A claimant may unlock the door at any moment.
-  for (room, neighbor), _ in @claimants {
-    expect @holder(room) is some(party) and @holder(neighbor) == party
-  }
-
-  // No room is sold twice, unless to a party from before stays had an end.
-  for party in @parties.filter(party => party.end is not none) {
-    for room in party.rooms {
-      expect @in_the_way(party, room).all(other => other.end is none)
-    }
-  }
-
-  suites = ana.get("/suites")
-  expect suites.int_at("items.size") == @parties.size
-  for index, party in @by_arrival() {
-    suite = ana.get("/suites/{party.id}")
-    expect suite.body == suites.json_at("items.{index}")
-    expect suite.json_at("rooms") == json.encode(party.rooms.keys().sorted())
-    expect json.decode<Times>(suite.body)
-      == Times { arrives_at: time_at(party.hour), departs_at: party.end.map(end => time_at(end)) }
-    expect suite.text_at("status") == @status(party)
-    if suite.text_at("status") == "released" {
-      expect not party.rooms.any(room => @has_doubtful_way_out(room, party.rooms))
-    }
-
-    holdups = List.filled_by(suite.int_at("holdups.size"), at => suite.json_at("holdups.{at}"))
-    expect holdups.sorted() == @holdups(party).sorted()
-  }
-}
-
-// ## Generated days
 
 const numbers: List<Text> = ["1", "2", "3", "4", "5"]
 
@@ -376,17 +179,18 @@ fn Mirror.add_old_parties(edit self, edit rng: Rng) {
 
 // Takes some steps, and then has every party check in and out.
 fn Mirror.play_day(edit self, steps: [Step], staff: [Worker], edit rng: Rng) {
-  ana = staff[0].client
   var old_list = List<Job>()
   for _ in 0..30 {
     @take_step(steps, staff, edit rng, edit old_list)
-    @model.expect_agreement(ana)
+    @expect_agreement(staff[0])
+    expect_no_harm(@model)
   }
 
   for (room, neighbor) in @model.claimants.keys() { @report_side(room, neighbor, true, manager()) }
   for _ in 0..@model.parties.size {
     @turn_over(manager())
-    @model.expect_agreement(ana)
+    @expect_agreement(staff[0])
+    expect_no_harm(@model)
     for party in @model.by_arrival() { @check_out(party) }
   }
 
