@@ -177,6 +177,13 @@ fn Mirror.add_old_parties(edit self, edit rng: Rng) {
   }
 }
 
+// Cleans every room, and checks a party in to the first.
+fn Mirror.add_guests(edit self) {
+  for room in numbers { @report_cleaning(room, true) }
+  @book(Set.of(numbers[..1]), hour: 12, end: 14)
+  @turn_over(manager())
+}
+
 // Takes some steps, and then has every party check in and out.
 fn Mirror.play_day(edit self, steps: [Step], staff: [Worker], edit rng: Rng) {
   var old_list = List<Job>()
@@ -197,62 +204,53 @@ fn Mirror.play_day(edit self, steps: [Step], staff: [Worker], edit rng: Rng) {
   expect @model.parties.is_empty()
 }
 
-test "the server agrees with the model, and every party gets its turn" (seed: u64) {
-  set_time_limit(120s)
+// Starts a server, sets up its hotel, has `prepare` add to that, and then plays a day there.
+fn try_day(
+  seed: u64,
+  steps: [Step],
+  has_open_doors: Bool,
+  prepare: fn(edit Mirror, [Worker], edit Rng),
+) {
   with_server(() => {
     staff = [housekeeper("ana"), housekeeper("bo"), manager()]
-    var rng = random.new(seed), hotel = set_up_hotel(edit rng, has_open_doors: true)
-    hotel.add_old_parties(edit rng)
-    hotel.play_day(any_steps, staff, edit rng)
+    var rng = random.new(seed), hotel = set_up_hotel(edit rng, has_open_doors)
+    prepare(edit hotel, staff, edit rng)
+    hotel.play_day(steps, staff, edit rng)
   })
+}
+
+test "the server agrees with the model, and every party gets its turn" (seed: u64) {
+  set_time_limit(120s)
+  try_day(seed, any_steps, has_open_doors: true, (hotel, _, rng) => hotel.add_old_parties(edit rng))
 }
 
 test "a claimed door stays within one party's rooms, whatever the desk does" (seed: u64) {
   set_time_limit(120s)
-  with_server(() => {
-    staff = [housekeeper("ana"), housekeeper("bo"), manager()]
-    var rng = random.new(seed), hotel = set_up_hotel(edit rng, has_open_doors: false)
+  try_day(seed, steps_around_claims, has_open_doors: false, (hotel, staff, rng) => {
     hotel.book(Set.of(numbers[..2 + rng.below(3)]), hour: 15, end: 16)
     hotel.add_old_parties(edit rng)
     hotel.claim_side("1", "2", staff[0])
-    hotel.play_day(steps_around_claims, staff, edit rng)
   })
 }
 
 test "guests who have checked in get the room next door just when the model says" (seed: u64) {
   set_time_limit(120s)
-  with_server(() => {
-    staff = [housekeeper("ana"), housekeeper("bo"), manager()]
-    var rng = random.new(seed), hotel = set_up_hotel(edit rng, has_open_doors: false)
-    for room in numbers { hotel.report_cleaning(room, true) }
-    hotel.book(Set.of(numbers[..1]), hour: 12, end: 14)
-    hotel.turn_over(manager())
+  try_day(seed, steps_around_guests, has_open_doors: false, (hotel, staff, rng) => {
+    hotel.add_guests()
     hotel.book(Set.of(numbers[2..4]), hour: 15, end: 16)
     if rng.below(2) == 0 { hotel.claim_side("3", "4", staff[0]) }
     for (room, neighbor) in hotel.model.open_sides.keys() {
       if rng.below(4) == 0 { hotel.report_side(room, neighbor, true, staff[1]) }
     }
-
-    hotel.play_day(steps_around_guests, staff, edit rng)
   })
 }
 
 test "nobody is released beside a door that guests could have left open" (seed: u64) {
   set_time_limit(120s)
-  with_server(() => {
-    staff = [housekeeper("ana"), housekeeper("bo"), manager()]
-    var rng = random.new(seed), hotel = set_up_hotel(edit rng, has_open_doors: false)
-    for room in numbers { hotel.report_cleaning(room, true) }
-    hotel.book(Set.of(numbers[..1]), hour: 12, end: 14)
-    hotel.turn_over(manager())
-    hotel.rebook(
-      copy hotel.model.parties[0],
-      Set.of(numbers[..2 + rng.below(3)]),
-      12,
-      14,
-      gives_up: [],
-    )
+  try_day(seed, steps_around_leaving, has_open_doors: false, (hotel, _, rng) => {
+    hotel.add_guests()
+    guests = copy hotel.model.parties[0]
+    hotel.rebook(guests, Set.of(numbers[..2 + rng.below(3)]), hour: 12, end: 14, gives_up: [])
     hotel.book(Set.of([pick(edit rng, numbers[..4])]), hour: 15, end: 16)
-    hotel.play_day(steps_around_leaving, staff, edit rng)
   })
 }
