@@ -18,37 +18,18 @@
 15. Every urgent job is on someone's own list.
 
 ## Other rules
-- A party's rooms must connect. The desk enters any other group as several parties.
-- A stay runs from arrival up to, but not including, departure. A checked-in party's also covers all earlier time, and that of a party saved without a departure has no end.
-- An entry or a rebooking is refused if it would overlap another party's stay in any room, even if it overlapped already. The refusal names the lowest such room, and the party in the way that's first in line for it.
-- Parties that have booked the same room take turns, and the later one's suite says whom it's waiting for.
-- A room is held by the party that's in it, or else by the earliest that's due. A tie goes to the party that was entered first.
-- The clock changes nothing. A party may check in early, and one that overstays or never comes holds its rooms until the desk acts. Those rooms can still be offered and booked from its departure time.
-- A release isn't final until check-in. A later report, or an earlier booking of one of its rooms, holds the suite up again.
-- A report that joins two parties is accepted, since refusing it wouldn't shut the door. Both sides get a job to lock them.
-- A side of a door that's shut but not locked is reported as `open`.
-- A claim of a job that isn't listed gets `job_withdrawn`, even from its own claimant, whose claim still stands. They end it by reporting that side `locked`.
-- A claim keeps the rooms that its party holds at the time of each change, including any that it has gained since. A room that it has booked but is still waiting for can be given up.
-- A party may check in while a claim stands, but can't then check out or give up a room until the claim ends.
-- A change that the desk would be refused anyway gets that refusal. The last five are `checked_in`, `room_in_use`, `room_booked`, `not_released` for an added room, and then `door_claimed`.
-- The desk's `door_claimed` gives the claimant's name and id, and if several claims stand in the way, it names the first by room. A housekeeper's gives only the id, and accounts are otherwise for managers alone.
-- A party's doors get no job to open them while a door out of its rooms has both sides open, or if their rooms are already joined another way.
-- There's no job to clean an occupied room, to open a door for guests who have checked in, or to lock a door between two rooms that nobody holds.
-- A job belongs to the housekeeper of the room that it's done in. If the room has none, it's only on the whole list, unless it's urgent. Any housekeeper may report on any room.
-- One arrival's jobs go lock, clean, open. Parties that arrive together are served in the order that they were entered.
-- A room is dirty when it's added, at check-in and check-out, and when guests who have checked in take it or give it up.
-- A party that has checked in can lengthen or shorten its stay, and add and give up rooms, so long as it keeps one that it has. It can't be canceled. Checking out deletes the party.
-- Each item in `gives_up` has to be written as a room's number, but there needn't be such a room.
-- A door between a room that guests give up and one that they add in the same rebooking isn't recorded open, since they never had both.
-- A room that guests add is occupied at once, and is booked for their whole stay, which covers all earlier time. A party that has booked it for later keeps that booking, and waits.
-- Only the rooms that guests add have to be ready, and not those that they keep. A door to a room that they give up in the same rebooking leads out of the suite. The refusal names the lowest room that isn't ready, and says that it's dirty, or else which door is unlocked.
-- Each group of free, connecting rooms that's large enough gives one offer, smallest group first. Cleaning, door positions and claims don't matter, so entering an offer can still get `door_claimed`.
-- The rooms due out are those of checked-in parties that have a departure time, in the order that the next parties arrive.
-- The lowest room is the first in `GET /rooms`, which compares numbers as text, so 1000 is lower than 201.
-- Housekeepers see a party's id, and never its name.
-- A room can't be removed while it has a door or a booking, nor a door while one party has booked both of its rooms. Two rooms have at most one door between them.
-- A room's number is 1 to 20 digits, capitals or hyphens, and a name is 1 to 200 characters.
-- A name can't have a NUL or be blank, which includes one of only Unicode's other spaces, such as the no-break and zero-width ones. Any other is saved as it's sent.
-- The limits on names and times only apply to what's being saved. Whatever is already saved still shows, and `/vacancies` and `/departures` can be asked about any time.
-- Revoking a token ends only that token. Those that a dismissed manager handed out keep working, including one for the admin's account, which also outlasts a change of ADMIN_TOKEN. A housekeeper keeps their rooms until a manager reassigns them by hand, and until then even those rooms' urgent jobs are only on that account's list and `/jobs`.
-- ADMIN_TOKEN can only be revoked by changing that setting. Revoking the admin account's token succeeds, but only ends one that was issued for it.
+README.md gives the main rules. These are the ones that it leaves out.
+
+- **Which jobs are due.** A dirty room has a job to clean it, unless it's occupied. An open side has a job to lock it, unless one party holds both rooms or nobody holds either. A locked side between two rooms that one party holds has a job to open it, unless that party has checked in, a door out of its rooms has both sides open, or the two rooms are already joined another way.
+- **The order of jobs.** One arrival's jobs go lock, clean, open. Parties that arrive together are served in the order that they were entered.
+- **What a claim keeps.** It keeps the rooms that its party holds at the time of each change, including any that it has gained since. So the party may check in, or drop a room that it's still waiting for, but can't check out or give up a room that it holds.
+- **Refusals over a claim.** Repeating your own claim succeeds while the job is listed. After that it gets `job_withdrawn`, and still stands until it's ended. The desk's `door_claimed` gives the room and the claimant's name and id, for the first claim by room that's in the way. A housekeeper's gives only the id.
+- **The order of the desk's refusals.** A request that's wrong in several ways gets any 400 or 404 first, and then `checked_in`, `room_in_use`, `room_booked`, `not_released` for an added room, and `door_claimed`, in that order.
+- **What a refusal names.** `room_in_use`, `room_booked` and an added room's `not_released` name the lowest room that's at fault. `room_booked` adds the id of the party in the way that's first in line there. `not_released` says that the room is dirty, or else which door is unlocked. The lowest room is the first in `GET /rooms`, which compares numbers as text, so 1000 is lower than 201.
+- **Overlaps.** A rebooking is refused for an overlap even if the two stays overlapped already.
+- **Added rooms.** A room that guests add is booked for their whole stay, and a party that has booked it for later keeps that booking and waits. The rooms that they keep needn't be ready. A door from an added room to one that they give up in the same rebooking leads out of the suite, and isn't recorded open, since they never had both.
+- **`gives_up`.** It can't be null, and each item has to be written as a room's number. Listing a room that the party isn't leaving, or that doesn't exist, has no effect. A party that hasn't checked in needs no `gives_up`, and an entry doesn't take it.
+- **Offers.** A room is free whatever its cleaning, its doors' positions or its claims, so entering an offer can still get `door_claimed`.
+- **Removing.** A room can't be removed while it has a door or a booking, nor a door while one party has booked both of its rooms.
+- **Rooms.** A room's number is 1 to 20 digits, capitals or hyphens. Two rooms have at most one door between them.
+- **Names and times.** A name is 1 to 200 characters, and is saved as it's sent. It can't have a NUL or be blank, which includes one of only Unicode's other spaces, such as the no-break and zero-width ones. A stay's times are in the years 1 to 9999 in UTC. These limits only apply to what's being saved, so older rows still show, and `/vacancies` and `/departures` can be asked about any time. A field that's bad or unknown gets 400, which names the `field`.

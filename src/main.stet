@@ -1,6 +1,6 @@
 // An HTTP service that tells a hotel's housekeepers which rooms to clean, and which connecting
-// doors to lock or open, so that each party's suite is ready when it arrives. NOTES.md has the
-// rules.
+// doors to lock or open, so that each party's suite is ready when it arrives. README.md and
+// NOTES.md have the rules.
 
 import cores
 import keys
